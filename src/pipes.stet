@@ -1,0 +1,38 @@
+// Pipes that the tester reads and writes without ever waiting.
+import exec
+import net
+import ./subject { CannotTest }
+
+// What a Linux pipe usually holds.
+pub const capacity = 65_536
+
+pub data Pipe { read_end: net.Conn, write_end: net.Conn }
+
+pub fn open() -> Pipe {
+  match Exec.pipe() {
+    :ok(read_end, write_end) => Pipe { read_end, write_end }
+    :failed(cause) => fail CannotTest { reason: "can't make a pipe: {cause}" }
+  }
+}
+
+// Appends up to `max_bytes` of what has arrived, and returns the count, or none at the pipe's end.
+pub fn Pipe.read(self, edit into: List<u8>, max_bytes: Int) -> Int? {
+  match Net.read_some(@read_end, edit into, max_bytes) {
+    :ok(count) => count
+    :closed => none
+    :broken => fail CannotTest { reason: "a read from the command's pipe failed" }
+  }
+}
+
+// Writes as much as there's room for, and returns the count. The tester only writes to a pipe whose
+// reading end it holds too, so the command can't make this fail.
+pub fn Pipe.write(self, bytes: [u8]) -> Int {
+  claim if succeeds { 0 <= result <= bytes.size }
+
+  :sent(count) = Net.write_some(@write_end, bytes)
+    else fail CannotTest { reason: "a write to the command's pipe failed" }
+
+  count
+}
+
+pub fn Pipe.has_unread_bytes(self) -> Bool { Net.peek(@read_end) is :has_input }

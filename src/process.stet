@@ -1,0 +1,126 @@
+// Runs the real command. One loop serves its three pipes, and never waits on any one of them.
+import exec
+import net
+import system
+import tasks
+import ./feeder { Feeder }
+import ./readers { ErrorReader, OutputReader }
+import ./subject { CannotTest, Limits, Subject }
+import ./verdict { Ending, Run }
+
+pub type Process { command: Command, name: Text, sample: [u8] }
+
+pub fn Process.new(program: Setting, arguments: [Text], sample: [u8]) -> Process {
+  // Whatever a run leaves behind becomes this program's child, so that it can be killed.
+  if Exec.adopt_orphans() is :failed(cause) {
+    fail CannotTest { reason: "can't keep track of the command's processes: {cause}" }
+  }
+
+  Process { command: exec.any_program(program, arguments), name: "{program}", sample }
+}
+
+pub Process is Subject {
+  fn run(self, limits: Limits) -> Subject.run {
+    outcome: Subject.run = (:finished(@run_once(limits))) catch e { :failed(e.reason) }
+    kill_leftovers() catch e { return :failed("can't stop the command's processes: {e}") }
+    outcome
+  }
+}
+
+type Streams { input: Feeder, output: OutputReader, errors: ErrorReader }
+
+fn Process.run_once(self, limits: Limits) -> Run {
+  // A blocking read or write is how a tester would deadlock.
+  claim Net.read never called and Net.write never called
+
+  var streams = Streams {
+    input: Feeder.open(),
+    output: OutputReader.open(),
+    errors: ErrorReader.open(),
+  }
+
+  // The first fragment is in the pipe before the command starts, so that the two can't race.
+  started_at = Clock.monotonic()
+  streams.input.advance(@sample, started_at)
+  child = @start(streams)
+  ending = streams.serve(child, @sample, limits)
+
+  Run {
+    output: streams.output.received,
+    ending,
+    error_tail: copy streams.errors.tail(),
+    elapsed: Clock.monotonic() - started_at,
+  }
+}
+
+fn Process.start(self, streams: Streams) -> exec.Child {
+  options = exec.Start {
+    input: :conn(streams.input.pipe.read_end.id()),
+    output: :conn(streams.output.pipe.write_end.id()),
+    error: :conn(streams.errors.pipe.write_end.id()),
+    // As in a shell's pipeline, a process that the command leaves behind may finish the answer.
+    group: :tree_until_exit,
+  }
+
+  child = match exec.start(@command, options) {
+    :started(started) => started
+    :not_runnable => fail CannotTest { reason: "can't run {@name}: it isn't a program" }
+    :failed(cause) => fail CannotTest { reason: "can't run {@name}: {cause}" }
+  }
+
+  // The command has its own copies, and the pipes don't end while these are open.
+  Net.close(streams.output.pipe.write_end)
+  Net.close(streams.errors.pipe.write_end)
+  child
+}
+
+// Serves the pipes until the command has exited and its output has ended, or it has to be stopped.
+fn Streams.serve(edit self, child: exec.Child, sample: [u8], limits: Limits) -> Ending {
+  while tasks.yield_now() {
+    now = Clock.monotonic()
+    has_exited = Exec.has_ended(child)
+    @output.advance()
+    _ = @errors.advance()
+    @input.advance(sample, now)
+
+    if @output.received.size > limits.output_bytes { return :overflowed }
+    if has_exited and not @output.is_reading { return ending_of(child) }
+
+    // Output doesn't count as progress, or a command that prints forever would never be stopped.
+    idle = now - @input.busy_until
+    if idle >= limits.time and not @input.stop_waiting_for_reads(now) { return :hung }
+
+    // Nothing announces that a pipe has been emptied, so the loop looks again soon after a write,
+    // and less often as time passes.
+    @wait_for_event(if has_exited { none } else { child.id() }, (idle / 4).clamp(50us, 2ms))
+  }
+
+  fail CannotTest { reason: "interrupted" }
+}
+
+fn Streams.wait_for_event(self, running: exec.ChildId?, longest: Duration) {
+  var targets = List<exec.Awaited>()
+  if running is some(child) { targets.push(:child(child)) }
+  if @output.is_reading { targets.push(:readable(@output.pipe.read_end.id())) }
+  if @errors.is_reading { targets.push(:readable(@errors.pipe.read_end.id())) }
+
+  if tasks.limit_waits(longest, () => Exec.wait_for_any(targets)) is :unknown {
+    _ = tasks.sleep(longest)
+  }
+}
+
+fn ending_of(child: exec.Child) -> Ending {
+  match exec.wait_for_end(child) {
+    :exited(code) => :exited(code)
+    :killed(signal) => :killed(signal)
+    :timed_out => fail CannotTest { reason: "interrupted" }
+    :gone => panic("a child is only waited for once")
+  }
+}
+
+// Dropping the child has killed it. This kills what it left behind when it exited by itself, so
+// that no run can disturb the next.
+fn kill_leftovers() {
+  exec.stop_adopted(:kill, 0s)
+  while Exec.reap() is :exited(_, _) | :killed(_, _) {}
+}

@@ -1,0 +1,30 @@
+# Shared by the scripts in this folder, which run the built tester, $PROGRAM, in an empty folder.
+
+fail() {
+  echo "$1"
+  cat out err
+  exit 1
+}
+
+# Runs the tester, saves what it prints in the files out and err, and checks its exit code.
+expect_exit() {
+  expected_code=$1
+  shift
+  code=0
+  "$PROGRAM" "$@" > out 2> err || code=$?
+  [ "$code" = "$expected_code" ] || fail "$*: expected exit code $expected_code, but got $code"
+}
+
+expect_text() {
+  grep -qF -- "$2" "$1" || fail "expected '$2' in $1"
+}
+
+# Checks that none of the processes listed in a file is still there.
+expect_gone() {
+  [ -s "$1" ] || fail "no process wrote to $1"
+  for pid in $(cat "$1"); do
+    [ ! -d "/proc/$pid" ] || fail "process $pid was left running"
+  done
+}
+
+printf 'café au lait\r\n€5 for 🍰\r\nlast line\n' > sample
