@@ -55,3 +55,8 @@ fn output_fault(expected: [u8], run: Run) -> Fault? {
 
   if run.output.size < expected.size and not run.reader_left { :truncated } else { none }
 }
+
+pub fn signal_name(number: Int) -> Text {
+  kind = unix.SignalKind.of_number(number) else return "signal {number}"
+  "SIG{kind.name.upper_ascii()}"
+}

@@ -1,0 +1,56 @@
+// The calm runs, which say what the right answer is, or that there isn't one.
+import ./subject { CannotTest, Limits }
+import ./verdict { Answer, Run }
+
+pub type RunCount = Int where 2 <= it <= 1000
+
+// Only `record` makes one, so to have a Baseline is to know that the calm runs agreed.
+pub type Baseline {
+  pub readonly answer: Answer,
+  pub readonly error_tail: List<u8>,
+  pub readonly slowest: Duration,
+}
+
+// Two calm runs that disagree.
+pub data Unstable { first: Run, later: Run }
+
+pub fn record(runs: RunCount, limits: Limits) -> Baseline {
+  claim if succeeds {
+    subject.run.calls.size == runs
+      and every subject.run(_) returned run { gives(run, result.answer) }
+  }
+
+  first = subject.run(limits)
+  var slowest = first.elapsed
+  for _ in 1..runs {
+    later = subject.run(limits)
+    if not agree(first, later) { fail Unstable { first, later } }
+    slowest = max(slowest, later.elapsed)
+  }
+
+  exit_code = match first.ending {
+    :exited(code) => code
+    :killed(signal) => fail no_answer("is killed by {verdict.signal_name(signal)}")
+    :hung => fail no_answer("doesn't finish within --timeout ({limits.time})")
+    :overflowed => fail no_answer("prints more than --max-output ({limits.output_bytes} bytes)")
+  }
+
+  Baseline {
+    answer: Answer { output: first.output, exit_code },
+    error_tail: first.error_tail,
+    slowest,
+  }
+}
+
+spec fn gives(run: Run, answer: Answer) -> Bool {
+  run.output == answer.output and run.ending == :exited(answer.exit_code)
+}
+
+// How much a run had printed when the tester stopped it is a matter of chance.
+fn agree(a: Run, b: Run) -> Bool {
+  a.ending == b.ending and (a.ending is :hung | :overflowed or a.output == b.output)
+}
+
+fn no_answer(problem: Str) -> CannotTest {
+  CannotTest { reason: "even in calm runs, the command {problem}" }
+}

@@ -1,0 +1,17 @@
+// A stand-in for the command, for the tests of the calm runs.
+import ./subject { Limits, Subject }
+import ./verdict { Ending, Run }
+
+pub fn run_of(output: Str, ending: Ending = :exited(0)) -> Run {
+  Run { output: copy output.bytes, ending }
+}
+
+// Gives these runs in turn, and then the last one again and again.
+pub type Scripted { pub runs: List<Run>, pub count: Int = 0 }
+
+pub Scripted is Subject {
+  fn run(edit self, _limits: Limits) -> Subject.run {
+    @count += 1
+    :finished(@runs[min(@count, @runs.size) - 1])
+  }
+}

@@ -1,0 +1,54 @@
+// The words of the report. Each function returns lines for main to print.
+import codec
+import ./calm { Baseline, Unstable }
+import ./difference
+import ./verdict { Ending, Run }
+
+const error_lines_shown = 3
+
+pub fn baseline(recorded: Baseline, runs: Int) -> List<Text> {
+  answer = recorded.answer
+  var lines: List<Text> = [
+    "{runs} calm runs agree: {outcome(answer.output, :exited(answer.exit_code))}",
+  ]
+
+  // A command that only complains about its arguments would pass every schedule.
+  if answer.exit_code != 0 or answer.output.is_empty() { lines += errors(recorded.error_tail) }
+  lines
+}
+
+pub fn unstable(runs: Unstable) -> List<Text> {
+  heading: List<Text> = ["UNSTABLE: calm runs disagree, so no schedule can be blamed."]
+  heading + comparison("first", runs.first, "later", runs.later)
+}
+
+fn comparison(label: Str, run: Run, other_label: Str, other: Run) -> List<Text> {
+  width = max(label.size, other_label.size) + 2
+  outcomes: List<Text> = [
+    "  {label.pad_end(width)}{outcome(run.output, run.ending)}",
+    "  {other_label.pad_end(width)}{outcome(other.output, other.ending)}",
+  ]
+
+  outcomes
+    + difference.show(label, run.output, other_label, other.output)
+    + errors(other.error_tail)
+}
+
+fn outcome(output: [u8], ending: Ending) -> Text {
+  how: Text = match ending {
+    :exited(code) => "exit code {code}"
+    :killed(signal) => "killed by {verdict.signal_name(signal)}"
+    :hung => "stopped at the time limit"
+    :overflowed => "stopped for printing too much"
+  }
+
+  "{output.size.with_noun("byte", "bytes")} of output, {how}"
+}
+
+fn errors(tail: [u8]) -> List<Text> {
+  text = tail.trim()
+  if text.is_empty() { return [] }
+  heading: List<Text> = ["Its standard error ended with:"]
+  last_lines = text.split('\n').map(line => "  {codec.escape_bytes(line)}")
+  heading + last_lines.last_items(error_lines_shown)
+}
