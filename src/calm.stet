@@ -17,13 +17,13 @@ pub data Unstable { first: Run, later: Run }
 pub fn record(runs: RunCount, limits: Limits) -> Baseline {
   claim if succeeds {
     subject.run.calls.size == runs
-      and every subject.run(_) returned run { gives(run, result.answer) }
+      and every subject.run(_, _) returned run { gives(run, result.answer) }
   }
 
-  first = subject.run(limits)
+  first = subject.run([], limits)
   var slowest = first.elapsed
   for _ in 1..runs {
-    later = subject.run(limits)
+    later = subject.run([], limits)
     if not agree(first, later) { fail Unstable { first, later } }
     slowest = max(slowest, later.elapsed)
   }

@@ -1,4 +1,5 @@
 // A stand-in for the command, for the tests of the calm runs.
+import ./schedule { Step }
 import ./subject { Limits, Subject }
 import ./verdict { Ending, Run }
 
@@ -10,7 +11,7 @@ pub fn run_of(output: Str, ending: Ending = :exited(0)) -> Run {
 pub type Scripted { pub runs: List<Run>, pub count: Int = 0 }
 
 pub Scripted is Subject {
-  fn run(edit self, _limits: Limits) -> Subject.run {
+  fn run(edit self, _steps: [Step], _limits: Limits) -> Subject.run {
     @count += 1
     :finished(@runs[min(@count, @runs.size) - 1])
   }

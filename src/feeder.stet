@@ -5,34 +5,58 @@
 // before has been read. So the command's reads end at the same bytes however busy the machine is.
 import net
 import ./pipes { Pipe }
+import ./schedule { Step, Stop }
 
 pub type Feeder {
   pub readonly pipe: Pipe,
-  pub readonly busy_until: MonotonicTime,  // when it last made progress
+  pub readonly busy_until: MonotonicTime,  // when it last made progress, or when its pause ends
+  stops: List<Stop>,                       // those still to come, with the next one last
   sent: Size = 0,
-  fragment_end: Size = 0,
   waits_for_reads: Bool = true,
   is_closed: Bool = false,
 }
 
-pub fn Feeder.open() -> Feeder { Feeder { pipe: pipes.open(), busy_until: Clock.monotonic() } }
+pub fn Feeder.open(steps: [Step], sample_size: Size) -> Feeder {
+  // Every run stops after each pipeful, so that a large sample is always split at the same places.
+  var stops = schedule.input_stops(steps)
+  for at in pipes.capacity..sample_size by pipes.capacity { stops.push(Stop { at }) }
+  stops.sort_by_int(stop => -stop.at)
+  Feeder { pipe: pipes.open(), busy_until: Clock.monotonic(), stops }
+}
 
 // Does all that's due without waiting.
 pub fn Feeder.advance(edit self, sample: [u8], now: MonotonicTime) {
-  while not @is_closed {
-    if @sent < @fragment_end {
-      count = @pipe.write(sample[@sent..@fragment_end])
-      if count == 0 { return }
-      @sent += count
-      @busy_until = now
-    } else if @sent == sample.size {
-      Net.close(@pipe.write_end)
-      @is_closed = true
-    } else {
-      if @waits_for_reads and @pipe.has_unread_bytes() { return }
-      @fragment_end = min(@sent + pipes.capacity, sample.size)
-    }
+  while not @is_closed and now >= @busy_until and @step(sample, now) {}
+}
+
+// Writes, passes a stop or ends the input. Returns false if it has to wait for the command.
+fn Feeder.step(edit self, sample: [u8], now: MonotonicTime) -> Bool {
+  // What goes into the pipe carries on from what went before, and `sent` counts just that.
+  claim Pipe.write.calls.size <= 1
+  claim if Pipe.write never called { @sent == old @sent }
+  claim every Pipe.write(_, bytes) returned count {
+    @sent == old @sent + count and bytes[..count] == sample[old @sent..@sent]
   }
+
+  // The input doesn't end early.
+  claim if Net.close called { @sent == sample.size }
+
+  if @stops.last() is some(stop) and stop.at == @sent {
+    if @waits_for_reads and @pipe.has_unread_bytes() { return false }
+    @busy_until = now + stop.pause
+    _ = @stops.pop()
+  } else if @sent == sample.size {
+    Net.close(@pipe.write_end)
+    @is_closed = true
+  } else {
+    fragment_end = @stops.last()?.at else sample.size
+    count = @pipe.write(sample[@sent..fragment_end])
+    if count == 0 { return false }
+    @sent += count
+    @busy_until = now
+  }
+
+  true
 }
 
 // A command may fairly leave a fragment unread until more has come. So before a run is called hung,

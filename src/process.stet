@@ -5,6 +5,7 @@ import system
 import tasks
 import ./feeder { Feeder }
 import ./readers { ErrorReader, OutputReader }
+import ./schedule { Step }
 import ./subject { CannotTest, Limits, Subject }
 import ./verdict { Ending, Run }
 
@@ -20,8 +21,8 @@ pub fn Process.new(program: Setting, arguments: [Text], sample: [u8]) -> Process
 }
 
 pub Process is Subject {
-  fn run(self, limits: Limits) -> Subject.run {
-    outcome: Subject.run = (:finished(@run_once(limits))) catch e { :failed(e.reason) }
+  fn run(self, steps: [Step], limits: Limits) -> Subject.run {
+    outcome: Subject.run = (:finished(@run_once(steps, limits))) catch e { :failed(e.reason) }
     kill_leftovers() catch e { return :failed("can't stop the command's processes: {e}") }
     outcome
   }
@@ -29,12 +30,12 @@ pub Process is Subject {
 
 type Streams { input: Feeder, output: OutputReader, errors: ErrorReader }
 
-fn Process.run_once(self, limits: Limits) -> Run {
+fn Process.run_once(self, steps: [Step], limits: Limits) -> Run {
   // A blocking read or write is how a tester would deadlock.
   claim Net.read never called and Net.write never called
 
   var streams = Streams {
-    input: Feeder.open(),
+    input: Feeder.open(steps, @sample.size),
     output: OutputReader.open(),
     errors: ErrorReader.open(),
   }
@@ -92,7 +93,7 @@ fn Streams.serve(edit self, child: exec.Child, sample: [u8], limits: Limits) -> 
 
     // Nothing announces that a pipe has been emptied, so the loop looks again soon after a write,
     // and less often as time passes.
-    @wait_for_event(if has_exited { none } else { child.id() }, (idle / 4).clamp(50us, 2ms))
+    @wait_for_event(if has_exited { none } else { child.id() }, (idle.abs() / 4).clamp(50us, 2ms))
   }
 
   fail CannotTest { reason: "interrupted" }

@@ -1,4 +1,5 @@
 // The command under test, as the rest of the tester sees it. src/process.stet runs a real one.
+import ./schedule { Step }
 import ./verdict { Run }
 
 // A run has hung once the command has gone for `time` without taking input or finishing.
@@ -6,14 +7,14 @@ pub data Limits { time: Duration, output_bytes: Size }
 
 pub port Subject {
   // Runs the command once on the sample.
-  run(limits: Limits) within forever -> finished(Run) | failed(Text)
+  run(steps: [Step], limits: Limits) within forever -> finished(Run) | failed(Text)
 }
 
 // The reason that there's no verdict. It's never the fault of a schedule.
 pub data CannotTest { reason: Text }
 
-pub fn run(limits: Limits) -> Run {
-  match Subject.run(limits) {
+pub fn run(steps: [Step], limits: Limits) -> Run {
+  match Subject.run(steps, limits) {
     :finished(finished) => finished
     :failed(reason) => fail CannotTest { reason }
     :timed_out | :canceled | :malformed => fail CannotTest { reason: "interrupted" }

@@ -1,0 +1,77 @@
+// Chooses the schedules to try on a sample.
+import random
+import ./schedule { Millis, Step }
+
+pub data Trial { name: Text, steps: List<Step> }
+
+// Each cut costs a trip through the scheduler, so a schedule has no more than this many. In a large
+// sample, the seed picks among the places.
+const max_cuts = 2048
+
+pub fn trials(sample: [u8], pause: Millis, seed: u64) -> List<Trial> {
+  var rng = random.new(seed)
+  size = sample.size
+  in_characters = places(size, edit rng, at => is_inside_character(sample, at))
+  in_line_endings = places(size, edit rng, at => is_inside_line_ending(sample, at))
+  at_line_ends = places(size, edit rng, at => sample[at] == '\n' or sample[at - 1] == '\n')
+  first_byte = inner_places([1], size)
+  last_byte = inner_places([size - 1], size)
+  each_kind = in_characters.first_items(1)
+    + in_line_endings.first_items(1)
+    + at_line_ends.first_items(2)
+    + inner_places([size / 2], size)
+    + last_byte
+
+  all = [
+    cuts("cuts inside multibyte characters", in_characters),
+    cuts("cuts between CR and LF", in_line_endings),
+    cuts("a cut just before the last byte", last_byte),
+    cuts("a cut after the first byte", first_byte),
+    cuts("cuts on both sides of line ends", at_line_ends),
+    cuts("a byte at a time", inner_places(List.filled_by(max_cuts, i => i + 1), size)),
+    pauses("a late start", [0], pause),
+    pauses("pauses while writing", Set.of(each_kind).keys().sorted(), pause),
+    pauses("a late end of input", [size], pause),
+  ]
+
+  all.filter(trial => not trial.steps.is_empty())
+}
+
+// Whether a cut after `at` bytes comes before a UTF-8 continuation byte.
+pub fn is_inside_character(sample: [u8], at: Size) -> Bool {
+  0 < at < sample.size and sample[at] is 0x80..=0xbf and sample[at - 1] >= 0x80
+}
+
+pub fn is_inside_line_ending(sample: [u8], at: Size) -> Bool {
+  0 < at < sample.size and sample[at - 1] == '\r' and sample[at] == '\n'
+}
+
+// Returns the places between two bytes that are wanted, in order. If there are too many, each has
+// the same chance (reservoir sampling).
+fn places(size: Size, edit rng: random.Rng, is_wanted: fn(Size) -> Bool) -> List<Size> {
+  var chosen = List<Size>(), seen = 0
+  for at in 1..size {
+    if not is_wanted(at) { continue }
+    seen += 1
+    if chosen.size < max_cuts {
+      chosen.push(at)
+    } else {
+      slot = rng.below(seen)
+      if slot < max_cuts { chosen[slot] = at }
+    }
+  }
+
+  chosen.sorted()
+}
+
+fn inner_places(candidates: [Int], size: Size) -> List<Size> {
+  candidates.filter_map(at => if 0 < at < size { Size.of(at) } else { none })
+}
+
+fn cuts(name: Str, offsets: [Size]) -> Trial {
+  Trial { name, steps: offsets.map(at => Step.cut(at)) }
+}
+
+fn pauses(name: Str, offsets: [Size], ms: Millis) -> Trial {
+  Trial { name, steps: offsets.map(at => Step.pause(at, ms)) }
+}
