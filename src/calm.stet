@@ -9,6 +9,7 @@ pub type Baseline {
   pub readonly answer: Answer,
   pub readonly error_tail: List<u8>,
   pub readonly slowest: Duration,
+  limits: Limits,
 }
 
 // Two calm runs that disagree.
@@ -39,7 +40,26 @@ pub fn record(runs: RunCount, limits: Limits) -> Baseline {
     answer: Answer { output: first.output, exit_code },
     error_tail: first.error_tail,
     slowest,
+    limits,
   }
+}
+
+// Makes more calm runs, and fails with `Unstable` unless they still agree.
+pub fn Baseline.recheck(self, runs: Size) {
+  claim if succeeds {
+    subject.run.calls.size == runs and every subject.run(_, _) returned run { gives(run, @answer) }
+  }
+
+  for _ in 0..runs {
+    later = subject.run([], @limits)
+    if later.output != @answer.output or later.ending != :exited(@answer.exit_code) {
+      fail Unstable { first: @as_run(), later }
+    }
+  }
+}
+
+pub fn Baseline.as_run(self) -> Run {
+  Run { output: @answer.output, ending: :exited(@answer.exit_code), error_tail: @error_tail }
 }
 
 spec fn gives(run: Run, answer: Answer) -> Bool {

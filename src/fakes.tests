@@ -1,4 +1,6 @@
-// A stand-in for the command, for the tests of the calm runs.
+// Stand-ins for the command.
+import ./bench { Bench }
+import ./calm
 import ./schedule { Step }
 import ./subject { Limits, Subject }
 import ./verdict { Ending, Run }
@@ -14,5 +16,12 @@ pub Scripted is Subject {
   fn run(edit self, _steps: [Step], _limits: Limits) -> Subject.run {
     @count += 1
     :finished(@runs[min(@count, @runs.size) - 1])
+  }
+}
+
+// A bench whose calm answer is this output, with exit code 0.
+pub fn bench_for(output: Str) -> Bench {
+  with Subject = Scripted { runs: [run_of(output)] } {
+    Bench.new(calm.record(2, Limits { time: 1s, output_bytes: 100 }), none)
   }
 }

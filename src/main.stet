@@ -3,16 +3,23 @@ import cli
 import io
 import sockets
 import system
+import ./bench { Bench }
 import ./calm { RunCount, Unstable }
+import ./plan
 import ./process { Process }
 import ./report
+import ./search
 import ./subject { CannotTest, Limits, Subject }
+
+const calm_timeout = 30s
 
 // Feeds a filter in awkward fragments, stalls its output and hangs up early.
 data Options {
   input: cli.FileOrDash,        // the sample input, or - for standard input
-  runs: RunCount = 3,           // how many calm runs to record
-  timeout: Timeout = 30s,       // how long the command may go without reading or finishing
+  runs: RunCount = 3,           // how many calm runs to record, and how many replays of a failure
+  pause: Pause = 200ms,         // how long to pause
+  seed: u64 = 1,                // picks among the possible schedules
+  timeout: Timeout?,            // how long the command may go without reading or finishing
   max_output: Mebibytes = 256,  // how much a calm run may print, in MiB
   command: cli.Setting,         // the filter to test
   arguments: cli.Rest,          // its arguments
@@ -20,17 +27,20 @@ data Options {
 
 Options is cli.Cli {
   input as "-i --input FILE"
+  pause as "--pause DURATION"
   timeout as "--timeout DURATION"
   max_output as "--max-output MIB"
   command as "COMMAND"
   arguments as "ARGUMENT"
 }
 
+type Pause = Duration where 1ms <= it <= 1h, "has to be from 1ms to 1h"
 type Timeout = Duration where it >= 1ms, "has to be at least 1ms"
 type Mebibytes = Int where 1 <= it <= 1 << 24
 
 table Status  | code: u8 {
   passed      | 0
+  failed      | 1
   cannot_test | 2
   unstable    | 3
 }
@@ -39,15 +49,26 @@ fn print(lines: [Text]) {
   for line in lines { Console.print(line) }
 }
 
-fn test_command(options: Options) -> u8 {
+fn test_command(options: Options) -> Status {
   sample = io.reader_or_stdin(options.input.path()).read_all()
-  limits = Limits { time: options.timeout, output_bytes: options.max_output << 20 }
   with Subject = Process.new(options.command.setting(), options.arguments.texts(), sample) {
-    baseline = calm.record(options.runs, limits)
-    print(report.baseline(baseline, options.runs))
-  }
+    calm_limits = Limits {
+      time: options.timeout else calm_timeout,
+      output_bytes: options.max_output << 20,
+    }
 
-  Status.passed.code
+    rig = Bench.new(calm.record(options.runs, calm_limits), options.timeout)
+    print(report.baseline(rig.baseline, options.runs))
+
+    trials = plan.trials(sample, options.pause.ms(), options.seed)
+    finding = search.run(rig, trials, options.runs) else {
+      print(report.passed(trials.size))
+      return :passed
+    }
+
+    print(report.failed(finding, rig.baseline))
+    :failed
+  }
 }
 
 fn main() -> u8 {
@@ -55,7 +76,7 @@ fn main() -> u8 {
 
   // A signal cancels the run in progress, which then kills the command.
   (exit_code, received) = sockets.until_signal([:int, :term, :hup], 10s, () => {
-    test_command(options) catch e {
+    (test_command(options).code) catch e {
       match e {
         Unstable(runs) => {
           print(report.unstable(runs))

@@ -1,7 +1,9 @@
 // The words of the report. Each function returns lines for main to print.
 import codec
+import ./bench { Failure }
 import ./calm { Baseline, Unstable }
 import ./difference
+import ./search { Finding }
 import ./verdict { Ending, Run }
 
 const error_lines_shown = 3
@@ -20,6 +22,35 @@ pub fn baseline(recorded: Baseline, runs: Int) -> List<Text> {
 pub fn unstable(runs: Unstable) -> List<Text> {
   heading: List<Text> = ["UNSTABLE: calm runs disagree, so no schedule can be blamed."]
   heading + comparison("first", runs.first, "later", runs.later)
+}
+
+pub fn passed(schedules: Int) -> List<Text> {
+  ["PASS: no fault in {schedules.with_noun("schedule", "schedules")}."]
+}
+
+pub fn failed(finding: Finding, recorded: Baseline) -> List<Text> {
+  failure = finding.failure
+  var lines: List<Text> = ["", "FAIL: {headline(failure)}."]
+  lines += comparison("calm", recorded.as_run(), "awkward", failure.run)
+  lines.push("It failed again in {finding.failed_replays} of {finding.replays} replays.")
+  if finding.failed_replays < finding.replays {
+    lines.push("So the failure is intermittent, and the schedule may not be its cause.")
+  }
+
+  lines
+}
+
+fn headline(failure: Failure) -> Str {
+  match failure.fault {
+    :hung => "the command hung"
+    :crashed => "the command was killed by a signal"
+    :changed => "the answer changed"
+    :truncated if failure.run.ending is :exited(0) =>
+      "the command reported success with only part of the answer"
+    :truncated => "the command gave only part of the answer"
+    :extended => "the command printed more than the answer"
+    :exit_code_changed => "the exit code changed"
+  }
 }
 
 fn comparison(label: Str, run: Run, other_label: Str, other: Run) -> List<Text> {

@@ -5,8 +5,22 @@ set -eu
 
 expect_exit 0 -i sample cat
 expect_text out '3 calm runs agree: 40 bytes of output, exit code 0'
+expect_text out 'PASS'
 expect_exit 0 -i - -- grep -c nothing < sample
 expect_text out '2 bytes of output, exit code 1'
+
+expect_exit 0 -i /dev/null cat
+
+# It doesn't read until the input has ended, so it leaves every fragment unread.
+printf 'a' > one-byte
+expect_exit 0 -i one-byte --timeout 2s "$python" -S "$filters" waits_for_the_end
+
+# Pauses that are longer than the time limit aren't a hang.
+expect_exit 0 -i one-byte --timeout 1s --pause 1200ms cat
+
+# Its answer changes after the first calm runs, for a reason of its own.
+expect_exit 3 -i sample sh -c 'cat; echo >> count; [ $(wc -l < count) -le 4 ] || echo drifted'
+expect_text out 'UNSTABLE'
 
 expect_exit 3 -i sample sh -c 'cat; echo $$'
 expect_text out 'UNSTABLE'

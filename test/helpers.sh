@@ -1,5 +1,8 @@
 # Shared by the scripts in this folder, which run the built tester, $PROGRAM, in an empty folder.
 
+filters=$(dirname "$0")/filters.py
+python=$(python3 -c 'import sys; print(sys.executable)')  # A wrapper script would be slow.
+
 fail() {
   echo "$1"
   cat out err

@@ -1,0 +1,42 @@
+// Tries one schedule against the calm answer.
+import ./calm { Baseline }
+import ./schedule { Step }
+import ./subject { Limits }
+import ./verdict { Fault, Run }
+
+// How far past the calm answer's size a run may print before it's stopped. It's wrong by then.
+const extra_output_bytes = 65_536
+
+pub data Bench { baseline: Baseline, limits: Limits }
+
+// Without a `timeout` from the user, a hang is noticed much sooner than in a calm run.
+pub fn Bench.new(take baseline: Baseline, timeout: Duration?) -> Bench {
+  limits = Limits {
+    time: timeout else (2s + baseline.slowest * 10),
+    output_bytes: baseline.answer.output.size + extra_output_bytes,
+  }
+
+  Bench { baseline, limits }
+}
+
+// A run that went wrong. Only `attempt` makes one, so its schedule has really failed.
+pub type Failure {
+  pub readonly steps: List<Step>,
+  pub readonly run: Run,
+  pub readonly fault: Fault,
+}
+
+pub fn Bench.attempt(self, steps: [Step]) -> Failure? {
+  claim if succeeds { subject.run.calls.size == 1 }
+  claim if succeeds {
+    every subject.run(tried, _) returned run {
+      tried == steps and result?.fault == verdict.judge(@baseline.answer, run)
+    }
+  }
+
+  claim if succeeds and result is some(failure) { failure.steps == steps }
+
+  run = subject.run(steps, @limits)
+  fault = try verdict.judge(@baseline.answer, run)
+  Failure { steps: copy steps, run, fault }
+}

@@ -1,0 +1,31 @@
+import ./calm { Unstable }
+import ./fakes { Scripted, bench_for, run_of }
+import ./subject { Subject }
+
+fn two_trials() -> List<Trial> {
+  [Trial { name: "first", steps: [:cut(1)] }, Trial { name: "second", steps: [:cut(2)] }]
+}
+
+// Each letter is the output of one run, and the calm answer is "a".
+fn search_with(outputs: Str) -> Finding? {
+  rig = bench_for("a")
+  with Subject = Scripted { runs: outputs.char_list().map(letter => run_of("{letter}")) } {
+    run(rig, two_trials(), 2)
+  }
+}
+
+test "a command that always gives the calm answer passes" { expect search_with("a") is none }
+
+test "a failure that repeats while calm runs agree is blamed on its schedule" {
+  finding = search_with("ax" + "xaxa") else panic("the second trial fails")
+  expect finding.failure.steps == [:cut(2)] and finding.failed_replays == 2
+}
+
+test "a command whose answer has drifted is unstable" {
+  expect search_with("ax") fails Unstable { .. }
+}
+
+test "a failure that doesn't repeat is only reported if many more calm runs agree" {
+  expect search_with("xa")?.failed_replays == 0
+  expect search_with("x" + "a".repeat(23) + "xa") fails Unstable { .. }
+}

@@ -1,0 +1,51 @@
+# Filters that are right on a file and wrong in a pipe, each in one way: filters.py NAME
+import os
+import select
+import sys
+import time
+
+
+def chunks():
+    return iter(lambda: os.read(0, 1 << 16), b"")
+
+
+def read_all():
+    return b"".join(chunks())
+
+
+def decodes_each_read():
+    for chunk in chunks():
+        os.write(1, chunk.decode(errors="replace").encode())
+
+
+def converts_each_read():
+    for chunk in chunks():
+        os.write(1, chunk.replace(b"\r\n", b"\n"))
+
+
+def drops_a_lone_last_byte():
+    pieces = list(chunks())
+    os.write(1, b"".join(pieces[:-1] if len(pieces[-1]) == 1 else pieces))
+
+
+def takes_silence_for_the_end():
+    while select.select([0], [], [], 0.1)[0] and (chunk := os.read(0, 1 << 16)):
+        os.write(1, chunk)
+
+
+def hangs_on_half_a_line_ending():
+    for chunk in chunks():
+        if chunk.endswith(b"\r"):
+            time.sleep(100)
+        os.write(1, chunk)
+
+
+# This one is unusual, but sound.
+def waits_for_the_end():
+    hang_up = select.poll()
+    hang_up.register(0, select.POLLHUP)
+    hang_up.poll()
+    os.write(1, read_all())
+
+
+globals()[sys.argv[1]]()
