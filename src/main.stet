@@ -60,7 +60,13 @@ fn test_command(options: Options) -> Status {
     rig = Bench.new(calm.record(options.runs, calm_limits), options.timeout)
     print(report.baseline(rig.baseline, options.runs))
 
-    trials = plan.trials(sample, options.pause.ms(), options.seed)
+    settings = plan.Settings {
+      pause: options.pause.ms(),
+      long_pause: (options.pause + rig.baseline.slowest * 2).ms(),
+      seed: options.seed,
+    }
+
+    trials = plan.trials(sample, rig.baseline.answer.output.size, settings)
     finding = search.run(rig, trials, options.runs) else {
       print(report.passed(trials.size))
       return :passed

@@ -3,8 +3,9 @@ import exec
 import net
 import ./subject { CannotTest }
 
-// What a Linux pipe usually holds.
+// What a Linux pipe usually holds, and the unit in which it gives out room.
 pub const capacity = 65_536
+pub const page = 4096
 
 pub data Pipe { read_end: net.Conn, write_end: net.Conn }
 

@@ -1,5 +1,6 @@
 // Chooses the schedules to try on a sample.
 import random
+import ./pipes
 import ./schedule { Millis, Step }
 
 pub data Trial { name: Text, steps: List<Step> }
@@ -8,8 +9,20 @@ pub data Trial { name: Text, steps: List<Step> }
 // sample, the seed picks among the places.
 const max_cuts = 2048
 
-pub fn trials(sample: [u8], pause: Millis, seed: u64) -> List<Trial> {
-  var rng = random.new(seed)
+pub data Settings {
+  pause: Millis,
+  long_pause: Millis,  // long enough for the command to start, and to get through a calm run
+  seed: u64,
+}
+
+// The plainest schedules come first, since a failure in one of them is quickest to shrink.
+pub fn trials(sample: [u8], answer_size: Size, settings: Settings) -> List<Trial> {
+  var rng = random.new(settings.seed)
+  all = input_trials(sample, settings, edit rng) + output_trials(sample.size, answer_size, settings)
+  all.filter(trial => not trial.steps.is_empty())
+}
+
+fn input_trials(sample: [u8], settings: Settings, edit rng: random.Rng) -> List<Trial> {
   size = sample.size
   in_characters = places(size, edit rng, at => is_inside_character(sample, at))
   in_line_endings = places(size, edit rng, at => is_inside_line_ending(sample, at))
@@ -22,19 +35,52 @@ pub fn trials(sample: [u8], pause: Millis, seed: u64) -> List<Trial> {
     + inner_places([size / 2], size)
     + last_byte
 
-  all = [
+  [
     cuts("cuts inside multibyte characters", in_characters),
     cuts("cuts between CR and LF", in_line_endings),
     cuts("a cut just before the last byte", last_byte),
     cuts("a cut after the first byte", first_byte),
     cuts("cuts on both sides of line ends", at_line_ends),
     cuts("a byte at a time", inner_places(List.filled_by(max_cuts, i => i + 1), size)),
-    pauses("a late start", [0], pause),
-    pauses("pauses while writing", Set.of(each_kind).keys().sorted(), pause),
-    pauses("a late end of input", [size], pause),
+    pauses("a late start", [0], settings.long_pause),
+    pauses("pauses while writing", Set.of(each_kind).keys().sorted(), settings.pause),
+    pauses("a late end of input", [size], settings.pause),
   ]
+}
 
-  all.filter(trial => not trial.steps.is_empty())
+fn output_trials(sample_size: Size, answer_size: Size, settings: Settings) -> List<Trial> {
+  ms = settings.long_pause
+  var planned: List<Trial> = [Trial { name: "a full output pipe", steps: [:clog(0, ms)] }]
+  if answer_size > pipes.page {
+    planned.push(Trial { name: "a nearly full output pipe", steps: [:clog(pipes.page, ms)] })
+  }
+
+  if answer_size / 2 > pipes.capacity {
+    planned.push(Trial {
+      name: "a stall halfway through the answer",
+      steps: [:stall(answer_size / 2, ms)],
+    })
+  }
+
+  planned.push(Trial { name: "a reader that has already left", steps: [:hang_up(0)] })
+  planned.push(Trial {
+    name: "a reader that leaves a full pipe",
+    steps: [:clog(0, ms), :hang_up(0)],
+  })
+
+  // Half of the input is held back, so that the command has more to write once the reader is gone.
+  if answer_size > 1 {
+    planned.push(Trial {
+      name: "a reader that leaves after one byte",
+      steps: [:pause(sample_size / 2, settings.pause), :hang_up(1)],
+    })
+  }
+
+  if answer_size / 2 > 1 {
+    planned.push(Trial { name: "a reader that leaves halfway", steps: [:hang_up(answer_size / 2)] })
+  }
+
+  planned
 }
 
 // Whether a cut after `at` bytes comes before a UTF-8 continuation byte.

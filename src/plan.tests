@@ -1,5 +1,9 @@
+const usual = Settings { pause: 200, long_pause: 300, seed: 1 }
+
 fn steps_of(name: Str, sample: [u8]) -> List<Step> {
-  trials(sample, 200, 1).filter(trial => trial.name == name).flat_map(trial => trial.steps)
+  trials(sample, sample.size, usual)
+    .filter(trial => trial.name == name)
+    .flat_map(trial => trial.steps)
 }
 
 test "cuts fall inside characters, inside CR LF and before the last byte" {
@@ -18,8 +22,19 @@ test "a large sample is cut all through, and its one odd character isn't missed"
   expect offsets.size == max_cuts and offsets[0] < 1000 and offsets[max_cuts - 1] > 149_000
 }
 
-test "every schedule has steps, and stays inside the sample" (sample: List<u8>, seed: u64) {
-  planned = trials(sample, 200, seed)
+test "the output is stalled midway only if the rest of it would fill the pipe" {
+  expect steps_of("a full output pipe", "a") == [:clog(0, 300)]
+  expect steps_of("a stall halfway through the answer", "a".repeat(1000)) == []
+  expect steps_of("a stall halfway through the answer", "a".repeat(200_000))
+    == [:stall(100_000, 300)]
+}
+
+test "every schedule has steps, and stays inside the sample" (
+  sample: List<u8>,
+  answer_size: Size,
+  seed: u64,
+) {
+  planned = trials(sample, answer_size, Settings { ..usual, seed })
   expect not planned.is_empty()
   for trial in planned {
     expect not trial.steps.is_empty()

@@ -36,19 +36,21 @@ fn Process.run_once(self, steps: [Step], limits: Limits) -> Run {
 
   var streams = Streams {
     input: Feeder.open(steps, @sample.size),
-    output: OutputReader.open(),
+    output: OutputReader.open(steps),
     errors: ErrorReader.open(),
   }
 
-  // The first fragment is in the pipe before the command starts, so that the two can't race.
+  // What's due at once is done before the command starts, so that the two can't race.
   started_at = Clock.monotonic()
   streams.input.advance(@sample, started_at)
+  streams.output.advance(started_at, command_has_exited: false)
   child = @start(streams)
   ending = streams.serve(child, @sample, limits)
 
   Run {
     output: streams.output.received,
     ending,
+    reader_left: streams.output.has_left(),
     error_tail: copy streams.errors.tail(),
     elapsed: Clock.monotonic() - started_at,
   }
@@ -80,29 +82,34 @@ fn Streams.serve(edit self, child: exec.Child, sample: [u8], limits: Limits) -> 
   while tasks.yield_now() {
     now = Clock.monotonic()
     has_exited = Exec.has_ended(child)
-    @output.advance()
-    _ = @errors.advance()
+    @output.advance(now, has_exited)
+    @errors.advance()
     @input.advance(sample, now)
 
     if @output.received.size > limits.output_bytes { return :overflowed }
-    if has_exited and not @output.is_reading { return ending_of(child) }
+    if has_exited and @output.is_finished() { return ending_of(child) }
 
-    // Output doesn't count as progress, or a command that prints forever would never be stopped.
-    idle = now - @input.busy_until
+    // The tester's own delays don't count against the command. Output doesn't count as progress, or
+    // a command that prints forever would never be stopped.
+    idle = now - max(@input.busy_until, @output.busy_until)
     if idle >= limits.time and not @input.stop_waiting_for_reads(now) { return :hung }
 
     // Nothing announces that a pipe has been emptied, so the loop looks again soon after a write,
     // and less often as time passes.
-    @wait_for_event(if has_exited { none } else { child.id() }, (idle.abs() / 4).clamp(50us, 2ms))
+    @wait_for_event(
+      now,
+      if has_exited { none } else { child.id() },
+      (idle.abs() / 4).clamp(50us, 2ms),
+    )
   }
 
   fail CannotTest { reason: "interrupted" }
 }
 
-fn Streams.wait_for_event(self, running: exec.ChildId?, longest: Duration) {
+fn Streams.wait_for_event(self, now: MonotonicTime, running: exec.ChildId?, longest: Duration) {
   var targets = List<exec.Awaited>()
   if running is some(child) { targets.push(:child(child)) }
-  if @output.is_reading { targets.push(:readable(@output.pipe.read_end.id())) }
+  if @output.wants_input(now) { targets.push(:readable(@output.pipe.read_end.id())) }
   if @errors.is_reading { targets.push(:readable(@errors.pipe.read_end.id())) }
 
   if tasks.limit_waits(longest, () => Exec.wait_for_any(targets)) is :unknown {

@@ -32,6 +32,10 @@ pub fn failed(finding: Finding, recorded: Baseline) -> List<Text> {
   failure = finding.failure
   var lines: List<Text> = ["", "FAIL: {headline(failure)}."]
   lines += comparison("calm", recorded.as_run(), "awkward", failure.run)
+  if failure.run.reader_left {
+    lines.push("The reader had left, so only what it read had to match.")
+  }
+
   lines.push("It failed again in {finding.failed_replays} of {finding.replays} replays.")
   if finding.failed_replays < finding.replays {
     lines.push("So the failure is intermittent, and the schedule may not be its cause.")
@@ -60,9 +64,14 @@ fn comparison(label: Str, run: Run, other_label: Str, other: Run) -> List<Text> 
     "  {other_label.pad_end(width)}{outcome(other.output, other.ending)}",
   ]
 
-  outcomes
-    + difference.show(label, run.output, other_label, other.output)
-    + errors(other.error_tail)
+  // What a reader that left never saw isn't a difference.
+  expected = if other.reader_left {
+    run.output.first_items(other.output.size)
+  } else {
+    run.output[..]
+  }
+
+  outcomes + difference.show(label, expected, other_label, other.output) + errors(other.error_tail)
 }
 
 fn outcome(output: [u8], ending: Ending) -> Text {

@@ -8,13 +8,38 @@ pub type Step =
   | cut(at: Size)
   // The same, and then wait `ms` longer.
   | pause(at: Size, ms: Millis)
+  // After `at` bytes of output, read nothing for `ms`.
+  | stall(at: Size, ms: Millis)
+  // Start with the output pipe full but for `room` bytes, and read nothing for `ms`. So even a
+  // short answer meets a full pipe.
+  | clog(room: Size, ms: Millis)
+  // After `at` bytes of output, close the reading end.
+  | hang_up(at: Size)
 
-// A place where the writer waits for the command to catch up.
+// A place in a stream where the tester waits.
 pub data Stop { at: Size, pause: Duration = 0s }
 
-pub fn input_stops(schedule: [Step]) -> List<Stop> {
-  schedule.map(step => match step {
+pub fn input_stops(steps: [Step]) -> List<Stop> {
+  steps.filter_map(step => match step {
     :cut(at) => Stop { at }
     :pause(at, ms) => Stop { at, pause: Duration.from_ms(ms) }
+    :stall(_, _) | :clog(_, _) | :hang_up(_) => none
   })
+}
+
+pub fn output_stops(steps: [Step]) -> List<Stop> {
+  steps.filter_map(step => match step {
+    :stall(at, ms) => Stop { at, pause: Duration.from_ms(ms) }
+    :clog(_, ms) => Stop { at: 0, pause: Duration.from_ms(ms) }
+    :cut(_) | :pause(_, _) | :hang_up(_) => none
+  })
+}
+
+// How much room the output pipe starts with, or none if it starts empty.
+pub fn clog_room(steps: [Step]) -> Size? {
+  steps.filter_map(step => if step is :clog(room, _) { room } else { none }).min()
+}
+
+pub fn hang_up_at(steps: [Step]) -> Size? {
+  steps.filter_map(step => if step is :hang_up(at) { at } else { none }).min()
 }

@@ -11,6 +11,17 @@ expect_text out '2 bytes of output, exit code 1'
 
 expect_exit 0 -i /dev/null cat
 
+# Once the reader has left, cat dies of SIGPIPE, as it did above. A command may also report the
+# write error, or leave quietly.
+expect_exit 0 -i sample --pause 20ms sh -c 'trap "" PIPE; cat'
+expect_exit 0 -i sample --pause 20ms sh -c 'cat; exit 0'
+
+# These read all of a large sample before they write, or only a part of it.
+seq 60000 > large
+expect_exit 0 -i large --pause 20ms sort
+expect_text out 'ok    a stall halfway'
+expect_exit 0 -i large --pause 20ms head -n 1
+
 # It doesn't read until the input has ended, so it leaves every fragment unread.
 printf 'a' > one-byte
 expect_exit 0 -i one-byte --timeout 2s "$python" -S "$filters" waits_for_the_end

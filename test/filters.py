@@ -1,6 +1,7 @@
 # Filters that are right on a file and wrong in a pipe, each in one way: filters.py NAME
 import os
 import select
+import signal
 import sys
 import time
 
@@ -38,6 +39,46 @@ def hangs_on_half_a_line_ending():
         if chunk.endswith(b"\r"):
             time.sleep(100)
         os.write(1, chunk)
+
+
+def drops_what_does_not_fit():
+    os.set_blocking(1, False)
+    try:
+        os.write(1, read_all())
+    except BlockingIOError:
+        pass
+
+
+def ignores_short_writes():
+    data = read_all()
+    os.set_blocking(1, False)
+    select.select([], [1], [])
+    os.write(1, data)
+
+
+def retries_a_broken_pipe():
+    data = read_all()
+    while data:
+        try:
+            data = data[os.write(1, data):]
+        except BrokenPipeError:
+            time.sleep(0.01)
+
+
+def crashes_on_a_broken_pipe():
+    try:
+        os.write(1, read_all())
+    except BrokenPipeError:
+        os.kill(os.getpid(), signal.SIGSEGV)
+
+
+def hangs_if_the_reader_leaves_midway():
+    written = 0
+    try:
+        for line in sys.stdin.buffer:
+            written += os.write(1, line)
+    except BrokenPipeError:
+        time.sleep(100 if written else 0)
 
 
 # This one is unusual, but sound.
