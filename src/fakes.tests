@@ -25,3 +25,20 @@ pub fn bench_for(output: Str) -> Bench {
     Bench.new(calm.record(2, Limits { time: 1s, output_bytes: 100 }), none)
   }
 }
+
+// Prints "wrong" if the schedule has each of the needed steps, or one like it with a longer wait.
+// Otherwise it prints "right".
+pub type Fragile { pub needed: List<Step> }
+
+pub Fragile is Subject {
+  fn run(self, steps: [Step], _limits: Limits) -> Subject.run {
+    breaks = @needed.all(wanted => steps.any(step => covers(step, wanted)))
+    :finished(run_of(if breaks { "wrong" } else { "right" }))
+  }
+}
+
+fn covers(step: Step, wanted: Step) -> Bool {
+  if step is :pause(at, _) and wanted == :cut(at) { return true }
+  least = wanted.wait() else return step == wanted
+  step.wait() is some(ms) and ms >= least and step.with_wait(least) == wanted
+}

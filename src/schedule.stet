@@ -16,6 +16,23 @@ pub type Step =
   // After `at` bytes of output, close the reading end.
   | hang_up(at: Size)
 
+pub fn Step.wait(self) -> Millis? {
+  match self {
+    :pause(_, ms) | :stall(_, ms) | :clog(_, ms) => ms
+    :cut(_) | :hang_up(_) => none
+  }
+}
+
+// A step that has no wait stays as it is.
+pub fn Step.with_wait(self, ms: Millis) -> Step {
+  match self {
+    :pause(at, _) => :pause(at, ms)
+    :stall(at, _) => :stall(at, ms)
+    :clog(room, _) => :clog(room, ms)
+    :cut(_) | :hang_up(_) => self
+  }
+}
+
 // A place in a stream where the tester waits.
 pub data Stop { at: Size, pause: Duration = 0s }
 
