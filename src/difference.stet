@@ -35,6 +35,11 @@ pub fn show(label: Str, output: [u8], other_label: Str, other: [u8]) -> List<Tex
   ]
 }
 
+// Shows the bytes on each side of a cut.
+pub fn show_cut(bytes: [u8], at: Size) -> Text {
+  "{bytes_before(bytes, at)} | {bytes_after(bytes, at)}"
+}
+
 fn bytes_before(bytes: [u8], at: Size) -> Text {
   shown = codec.escape_bytes(bytes[..at].last_items(context_bytes))
   if at > context_bytes { "...{shown}" } else { shown }

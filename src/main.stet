@@ -19,6 +19,7 @@ data Options {
   runs: RunCount = 3,           // how many calm runs to record, and how many replays of a failure
   pause: Pause = 200ms,         // how long to pause
   seed: u64 = 1,                // picks among the possible schedules
+  shrink_tries: Size = 300,     // how many smaller schedules to try at most
   timeout: Timeout?,            // how long the command may go without reading or finishing
   max_output: Mebibytes = 256,  // how much a calm run may print, in MiB
   command: cli.Setting,         // the filter to test
@@ -67,12 +68,13 @@ fn test_command(options: Options) -> Status {
     }
 
     trials = plan.trials(sample, rig.baseline.answer.output.size, settings)
-    finding = search.run(rig, trials, options.runs) else {
+    effort = search.Effort { replays: options.runs, shrink_tries: options.shrink_tries }
+    finding = search.run(rig, trials, effort) else {
       print(report.passed(trials.size))
       return :passed
     }
 
-    print(report.failed(finding, rig.baseline))
+    print(report.failed(finding, rig.baseline, sample))
     :failed
   }
 }

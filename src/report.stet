@@ -3,10 +3,13 @@ import codec
 import ./bench { Failure }
 import ./calm { Baseline, Unstable }
 import ./difference
+import ./plan
+import ./schedule { Step }
 import ./search { Finding }
 import ./verdict { Ending, Run }
 
 const error_lines_shown = 3
+const steps_shown = 10
 
 pub fn baseline(recorded: Baseline, runs: Int) -> List<Text> {
   answer = recorded.answer
@@ -28,7 +31,7 @@ pub fn passed(schedules: Int) -> List<Text> {
   ["PASS: no fault in {schedules.with_noun("schedule", "schedules")}."]
 }
 
-pub fn failed(finding: Finding, recorded: Baseline) -> List<Text> {
+pub fn failed(finding: Finding, recorded: Baseline, sample: [u8]) -> List<Text> {
   failure = finding.failure
   var lines: List<Text> = ["", "FAIL: {headline(failure)}."]
   lines += comparison("calm", recorded.as_run(), "awkward", failure.run)
@@ -36,13 +39,60 @@ pub fn failed(finding: Finding, recorded: Baseline) -> List<Text> {
     lines.push("The reader had left, so only what it read had to match.")
   }
 
+  lines.push("")
+  lines + case(finding, sample)
+}
+
+fn case(finding: Finding, sample: [u8]) -> List<Text> {
+  steps = finding.failure.steps
+  origin: Text = if steps.size < finding.steps_at_first {
+    ", down from {finding.steps_at_first}"
+  } else {
+    ""
+  }
+
+  var lines: List<Text> = ["The case has {steps.size.with_noun("step", "steps")}{origin}:"]
+  for step in steps.first_items(steps_shown) { lines += describe(step, sample) }
+  if steps.size > steps_shown { lines.push("  and {steps.size - steps_shown} more") }
+
   lines.push("It failed again in {finding.failed_replays} of {finding.replays} replays.")
   if finding.failed_replays < finding.replays {
     lines.push("So the failure is intermittent, and the schedule may not be its cause.")
   }
 
+  if finding.ran_out_of_tries { lines.push("More --shrink-tries may find a smaller case.") }
   lines
 }
+
+fn describe(step: Step, sample: [u8]) -> List<Text> {
+  match step {
+    :cut(at) => input_step("cut the input", sample, at)
+    :pause(at, ms) => input_step("pause the input for {Duration.from_ms(ms)}", sample, at)
+    :stall(at, ms) => ["  stop reading for {Duration.from_ms(ms)} after {size_text(at)} of output"]
+    :clog(room, ms) => {
+      but_for: Text = if room > 0 { " but for {size_text(room)}" } else { "" }
+      ["  start with the output pipe full{but_for}, and read nothing for {Duration.from_ms(ms)}"]
+    }
+    :hang_up(at) => ["  close the reading end after {size_text(at)} of output"]
+  }
+}
+
+fn input_step(action: Str, sample: [u8], at: Size) -> List<Text> {
+  [
+    "  {action} after {size_text(at)}{landmark(sample, at)}",
+    "    {difference.show_cut(sample, at)}",
+  ]
+}
+
+fn landmark(sample: [u8], at: Size) -> Str {
+  if plan.is_inside_character(sample, at) { return ", inside a character" }
+  if plan.is_inside_line_ending(sample, at) { return ", between CR and LF" }
+  if at == 0 { return ", at its start" }
+  if at == sample.size - 1 { return ", just before the last byte" }
+  if at == sample.size { ", just before it ends" } else { "" }
+}
+
+fn size_text(bytes: Int) -> Text { bytes.with_noun("byte", "bytes") }
 
 fn headline(failure: Failure) -> Str {
   match failure.fault {
@@ -82,7 +132,7 @@ fn outcome(output: [u8], ending: Ending) -> Text {
     :overflowed => "stopped for printing too much"
   }
 
-  "{output.size.with_noun("byte", "bytes")} of output, {how}"
+  "{size_text(output.size)} of output, {how}"
 }
 
 fn errors(tail: [u8]) -> List<Text> {

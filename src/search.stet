@@ -1,28 +1,69 @@
-// Looks for a schedule that fails, and makes sure that it's fair to blame it.
+// Looks for a schedule that fails, makes sure that it's fair to blame it, and has it shrunk.
 import ./bench { Bench, Failure }
 import ./calm { Baseline, RunCount }
 import ./plan { Trial }
+import ./shrink
 
 // How many more calm runs have to agree before a failure that comes and goes is reported.
 const calm_runs_if_intermittent = 20
 
-pub data Finding { failure: Failure, replays: Int, failed_replays: Int }
+pub data Effort { replays: RunCount, shrink_tries: Size }
+
+pub data Finding {
+  failure: Failure,
+  steps_at_first: Size,
+  ran_out_of_tries: Bool,
+  replays: Int,
+  failed_replays: Int,
+}
 
 // Returns none if every trial passes. Fails with `Unstable` if a calm run disagrees.
-pub fn run(rig: Bench, trials: [Trial], runs: RunCount) -> Finding? {
+pub fn run(rig: Bench, trials: [Trial], effort: Effort) -> Finding? {
+  // It only passes a command that got through every trial.
+  claim if succeeds and result is none {
+    Bench.attempt.calls.size == trials.size
+      and every Bench.attempt(_, _) returned outcome { outcome is none }
+  }
+
+  // It only blames a schedule after further calm runs, and never if one of those disagrees.
+  claim if succeeds and result is not none { Baseline.recheck returned _ }
+  claim if Baseline.recheck failed _ { fails }
+
   for trial in trials {
     outcome = rig.attempt(trial.steps)
     mark = if outcome is none { "ok  " } else { "FAIL" }
     Console.print("  {mark}  {trial.name} ({trial.steps.size.with_noun("step", "steps")})")
-    if outcome is some(failure) { return confirm(rig, failure, runs) }
+    if outcome is some(failure) { return investigate(rig, failure, effort) }
   }
 
   none
 }
 
-// Replays a failure, with calm runs in between. The first calm runs may have agreed by luck, or
-// because the answer depends on a clock that hadn't moved on yet.
-fn confirm(rig: Bench, take failure: Failure, replays: RunCount) -> Finding {
+fn investigate(rig: Bench, failure: Failure, effort: Effort) -> Finding {
+  var finding = Finding {
+    failure,
+    steps_at_first: failure.steps.size,
+    ran_out_of_tries: false,
+    replays: effort.replays,
+    failed_replays: replay(rig, failure, effort.replays),
+  }
+
+  // Shrinking can't learn anything from a schedule that doesn't fail again.
+  if finding.failed_replays == 0 or effort.shrink_tries == 0 { return finding }
+  Console.print("Shrinking...")
+  shrunk = shrink.shrink(rig, failure, effort.shrink_tries)
+  finding.ran_out_of_tries = shrunk.ran_out_of_tries
+  if shrunk.failure.steps != failure.steps {
+    finding.failure = shrunk.failure
+    finding.failed_replays = replay(rig, shrunk.failure, effort.replays)
+  }
+
+  finding
+}
+
+// Returns how many of the replays fail. There are calm runs in between, since the first ones may
+// have agreed by luck, or because the answer depends on a clock that hadn't moved on yet.
+fn replay(rig: Bench, failure: Failure, replays: RunCount) -> Int {
   var failed_replays = 0
   for _ in 0..replays {
     if rig.attempt(failure.steps) is not none { failed_replays += 1 }
@@ -30,5 +71,5 @@ fn confirm(rig: Bench, take failure: Failure, replays: RunCount) -> Finding {
   }
 
   if failed_replays < replays { rig.baseline.recheck(calm_runs_if_intermittent) }
-  Finding { failure, replays, failed_replays }
+  failed_replays
 }

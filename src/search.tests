@@ -1,5 +1,5 @@
 import ./calm { Unstable }
-import ./fakes { Scripted, bench_for, run_of }
+import ./fakes { Fragile, Scripted, bench_for, run_of }
 import ./subject { Subject }
 
 fn two_trials() -> List<Trial> {
@@ -10,7 +10,7 @@ fn two_trials() -> List<Trial> {
 fn search_with(outputs: Str) -> Finding? {
   rig = bench_for("a")
   with Subject = Scripted { runs: outputs.char_list().map(letter => run_of("{letter}")) } {
-    run(rig, two_trials(), 2)
+    run(rig, two_trials(), Effort { replays: 2, shrink_tries: 100 })
   }
 }
 
@@ -28,4 +28,20 @@ test "a command whose answer has drifted is unstable" {
 test "a failure that doesn't repeat is only reported if many more calm runs agree" {
   expect search_with("xa")?.failed_replays == 0
   expect search_with("x" + "a".repeat(23) + "xa") fails Unstable { .. }
+}
+
+test "the case that's reported is the shrunk one" with Subject = Fragile { needed: [:cut(2)] } {
+  trials = [Trial { name: "many", steps: [:cut(1), :pause(2, 200), :cut(3)] }]
+  finding = run(bench_for("right"), trials, Effort { replays: 3, shrink_tries: 100 })
+    else panic("the trial fails")
+  expect finding.failure.steps == [:cut(2)]
+  expect finding.steps_at_first == 3 and finding.failed_replays == 3
+}
+
+test "a command that drifts while its case is being shrunk is unstable" {
+  rig = bench_for("a")
+  with Subject = Scripted { runs: ["x", "x", "a", "x", "a", "x"].map(output => run_of(output)) } {
+    trials = [Trial { name: "two", steps: [:cut(1), :cut(2)] }]
+    expect run(rig, trials, Effort { replays: 2, shrink_tries: 100 }) fails Unstable { .. }
+  }
 }
