@@ -2,6 +2,8 @@
 import ./bench { Bench, Failure }
 import ./schedule { Millis, Step }
 
+const shortest_wait = 10ms
+
 pub data Shrunk { failure: Failure, ran_out_of_tries: Bool }
 
 type Shrinker {
@@ -50,8 +52,11 @@ fn Shrinker.shorten_wait(edit self, index: Size) {
   step = @smallest.steps[index]
   if step is :pause(at, _) and @replace_step(index, :cut(at)) { return }
   original = step.wait() else return
+
+  // A wait that's shorter than a calm run would race with the command on a busier machine.
+  shortest = max(shortest_wait, @rig.baseline.slowest).ms()
   var ms: Int = original
-  while ms >= 4 and @replace_step(index, step.with_wait(ms / 4)) { ms /= 4 }
+  while ms / 4 >= shortest and @replace_step(index, step.with_wait(ms / 4)) { ms /= 4 }
 
   // The shortest wait that fails may only just do so, and the case has to fail on another day too.
   if ms < original { _ = @replace_step(index, step.with_wait(ms * 2)) }

@@ -27,7 +27,7 @@ test "a pause that isn't needed becomes a cut" {
 
 test "a wait is shortened, but keeps a margin over the shortest that failed" {
   expect shrunk([:cut(1), :pause(3, 800)], [:pause(3, 50)]).failure.steps == [:pause(3, 100)]
-  expect shrunk([:clog(0, 800)], [:clog(0, 1)]).failure.steps == [:clog(0, 6)]
+  expect shrunk([:clog(0, 800)], [:clog(0, 1)]).failure.steps == [:clog(0, 24)]
   expect shrunk([:stall(9, 800)], [:stall(9, 300)]).failure.steps == [:stall(9, 800)]
 }
 
