@@ -18,6 +18,7 @@ data Options {
   input: cli.FileOrDash,        // the sample input, or - for standard input
   runs: RunCount = 3,           // how many calm runs to record, and how many replays of a failure
   pause: Pause = 200ms,         // how long to pause
+  mixtures: Size = 8,           // how many random schedules to try after the planned ones
   seed: u64 = 1,                // picks among the possible schedules
   shrink_tries: Size = 300,     // how many smaller schedules to try at most
   timeout: Timeout?,            // how long the command may go without reading or finishing
@@ -64,6 +65,7 @@ fn test_command(options: Options) -> Status {
     settings = plan.Settings {
       pause: options.pause.ms(),
       long_pause: (options.pause + rig.baseline.slowest * 2).ms(),
+      mixtures: options.mixtures,
       seed: options.seed,
     }
 

@@ -12,13 +12,20 @@ const max_cuts = 2048
 pub data Settings {
   pause: Millis,
   long_pause: Millis,  // long enough for the command to start, and to get through a calm run
+  mixtures: Size,
   seed: u64,
 }
 
 // The plainest schedules come first, since a failure in one of them is quickest to shrink.
 pub fn trials(sample: [u8], answer_size: Size, settings: Settings) -> List<Trial> {
   var rng = random.new(settings.seed)
-  all = input_trials(sample, settings, edit rng) + output_trials(sample.size, answer_size, settings)
+  var all =
+    input_trials(sample, settings, edit rng) + output_trials(sample.size, answer_size, settings)
+  for number in 1..=settings.mixtures {
+    steps = mixture(sample.size, answer_size, settings, edit rng)
+    all.push(Trial { name: "random mixture {number}", steps })
+  }
+
   all.filter(trial => not trial.steps.is_empty())
 }
 
@@ -81,6 +88,40 @@ fn output_trials(sample_size: Size, answer_size: Size, settings: Settings) -> Li
   }
 
   planned
+}
+
+// Some faults need two things at once, or are hidden when every fragment is tiny.
+fn mixture(
+  sample_size: Size,
+  answer_size: Size,
+  settings: Settings,
+  edit rng: random.Rng,
+) -> List<Step> {
+  var steps = List<Step>()
+  if sample_size > 1 {
+    // Every order of magnitude is as likely, from one cut up to the most.
+    most = min(max_cuts, sample_size - 1)
+    count = most >> rng.below(most.bit_width())
+    offsets = Set.of(List.filled_by(count, _ => 1 + rng.below(sample_size - 1)))
+    steps = offsets.keys().sorted().map(at => Step.cut(at))
+  }
+
+  if rng.below(2) == 0 {
+    steps.push(:pause(rng.below(sample_size + 1), settings.pause))
+  }
+
+  if answer_size > 0 {
+    // A clog does nothing if the answer fits in its room, or if it's over before a pause is.
+    room = rng.below(min(answer_size, pipes.capacity)).round_down(pipes.page)
+    if rng.below(3) == 0 {
+      steps.push(:clog(room, settings.long_pause + settings.pause))
+    }
+
+    if rng.below(3) == 0 { steps.push(:stall(rng.below(answer_size), settings.pause)) }
+    if rng.below(4) == 0 { steps.push(:hang_up(rng.below(answer_size))) }
+  }
+
+  steps
 }
 
 // Whether a cut after `at` bytes comes before a UTF-8 continuation byte.

@@ -1,4 +1,4 @@
-const usual = Settings { pause: 200, long_pause: 300, seed: 1 }
+const usual = Settings { pause: 200, long_pause: 300, mixtures: 8, seed: 1 }
 
 fn steps_of(name: Str, sample: [u8]) -> List<Step> {
   trials(sample, sample.size, usual)
@@ -29,6 +29,12 @@ test "the output is stalled midway only if the rest of it would fill the pipe" {
     == [:stall(100_000, 300)]
 }
 
+test "the seed decides the mixtures" {
+  sample = "some text\n".repeat(50)
+  expect trials(sample, 500, usual) == trials(sample, 500, usual)
+  expect trials(sample, 500, usual) != trials(sample, 500, Settings { ..usual, seed: 2 })
+}
+
 test "every schedule has steps, and stays inside the sample" (
   sample: List<u8>,
   answer_size: Size,
@@ -37,6 +43,7 @@ test "every schedule has steps, and stays inside the sample" (
   planned = trials(sample, answer_size, Settings { ..usual, seed })
   expect not planned.is_empty()
   for trial in planned {
+    expect (schedule.clog_room(trial.steps) else 0) < max(answer_size, 1)
     expect not trial.steps.is_empty()
     expect schedule.input_stops(trial.steps).all(stop => stop.at <= sample.size)
   }

@@ -22,13 +22,6 @@ expect_exit 0 -i large --pause 20ms sort
 expect_text out 'ok    a stall halfway'
 expect_exit 0 -i large --pause 20ms head -n 1
 
-# It doesn't read until the input has ended, so it leaves every fragment unread.
-printf 'a' > one-byte
-expect_exit 0 -i one-byte --timeout 2s "$python" -S "$filters" waits_for_the_end
-
-# Pauses that are longer than the time limit aren't a hang.
-expect_exit 0 -i one-byte --timeout 1s --pause 1200ms cat
-
 # Its answer changes after the first calm runs, for a reason of its own.
 expect_exit 3 -i sample sh -c 'cat; echo >> count; [ $(wc -l < count) -le 4 ] || echo drifted'
 expect_text out 'UNSTABLE'

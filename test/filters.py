@@ -41,6 +41,12 @@ def hangs_on_half_a_line_ending():
         os.write(1, chunk)
 
 
+def loses_a_byte_if_cut_and_clogged():
+    pieces = list(chunks())
+    is_full = not select.select([], [1], [], 0)[1]
+    os.write(1, b"".join(pieces)[1 if is_full and len(pieces) > 1 else 0:])
+
+
 def drops_what_does_not_fit():
     os.set_blocking(1, False)
     try:
@@ -81,7 +87,13 @@ def hangs_if_the_reader_leaves_midway():
         time.sleep(100 if written else 0)
 
 
-# This one is unusual, but sound.
+# These two are unusual, but sound.
+def is_slow_on_each_read():
+    for chunk in chunks():
+        time.sleep(0.05)
+        os.write(1, chunk)
+
+
 def waits_for_the_end():
     hang_up = select.poll()
     hang_up.register(0, select.POLLHUP)
