@@ -1,13 +1,16 @@
 // pipetest --input FILE [OPTIONS] COMMAND [ARGUMENT...]
 import cli
 import io
+import shlex
 import sockets
 import system
 import ./bench { Bench }
-import ./calm { RunCount, Unstable }
-import ./plan
+import ./calm { Baseline, RunCount, Unstable }
+import ./plan { Trial }
 import ./process { Process }
 import ./report
+import ./saved
+import ./schedule { Step }
 import ./search
 import ./subject { CannotTest, Limits, Subject }
 
@@ -16,6 +19,8 @@ const calm_timeout = 30s
 // Feeds a filter in awkward fragments, stalls its output and hangs up early.
 data Options {
   input: cli.FileOrDash,        // the sample input, or - for standard input
+  save: cli.File?,              // where to save a case that fails
+  replay: cli.File?,            // try only this saved case
   runs: RunCount = 3,           // how many calm runs to record, and how many replays of a failure
   pause: Pause = 200ms,         // how long to pause
   mixtures: Size = 8,           // how many random schedules to try after the planned ones
@@ -25,7 +30,7 @@ data Options {
   max_output: Mebibytes = 256,  // how much a calm run may print, in MiB
   command: cli.Setting,         // the filter to test
   arguments: cli.Rest,          // its arguments
-}
+} where save is none or replay is none, "--save and --replay can't be used together"
 
 Options is cli.Cli {
   input as "-i --input FILE"
@@ -52,33 +57,65 @@ fn print(lines: [Text]) {
 }
 
 fn test_command(options: Options) -> Status {
-  sample = io.reader_or_stdin(options.input.path()).read_all()
-  with Subject = Process.new(options.command.setting(), options.arguments.texts(), sample) {
-    calm_limits = Limits {
-      time: options.timeout else calm_timeout,
-      output_bytes: options.max_output << 20,
-    }
+  if options.save is some(file)
+      and options.input.path() is some(input)
+      and io.is_same_file(file.path(), input) {
+    fail CannotTest { reason: "--save would overwrite the sample" }
+  }
 
-    rig = Bench.new(calm.record(options.runs, calm_limits), options.timeout)
+  sample = io.reader_or_stdin(options.input.path()).read_all()
+  var saved_steps: List<Step>? = none
+  if options.replay is some(file) { saved_steps = saved.steps_for(sample, io.read(file.path())) }
+
+  with Subject = Process.new(options.command.setting(), options.arguments.texts(), sample) {
+    rig = Bench.new(calm.record(options.runs, options.calm_limits()), options.timeout)
     print(report.baseline(rig.baseline, options.runs))
 
-    settings = plan.Settings {
-      pause: options.pause.ms(),
-      long_pause: (options.pause + rig.baseline.slowest * 2).ms(),
-      mixtures: options.mixtures,
-      seed: options.seed,
+    // A saved case is tried several times, in case it's intermittent, and isn't shrunk again.
+    (trials, shrink_tries) = if saved_steps is some(steps) {
+      (List.filled(options.runs, Trial { name: "the saved case", steps }), 0)
+    } else {
+      (options.planned_trials(sample, rig.baseline), options.shrink_tries)
     }
 
-    trials = plan.trials(sample, rig.baseline.answer.output.size, settings)
-    effort = search.Effort { replays: options.runs, shrink_tries: options.shrink_tries }
-    finding = search.run(rig, trials, effort) else {
+    finding = search.run(rig, trials, search.Effort { replays: options.runs, shrink_tries }) else {
       print(report.passed(trials.size))
       return :passed
     }
 
     print(report.failed(finding, rig.baseline, sample))
+    options.save_case(saved.Case.new(sample, finding.failure.steps))
     :failed
   }
+}
+
+fn Options.calm_limits(self) -> Limits {
+  Limits { time: @timeout else calm_timeout, output_bytes: @max_output << 20 }
+}
+
+fn Options.planned_trials(self, sample: [u8], baseline: Baseline) -> List<Trial> {
+  settings = plan.Settings {
+    pause: @pause.ms(),
+    long_pause: (@pause + baseline.slowest * 2).ms(),
+    mixtures: @mixtures,
+    seed: @seed,
+  }
+
+  plan.trials(sample, baseline.answer.output.size, settings)
+}
+
+fn Options.save_case(self, case: saved.Case) {
+  file = @save else {
+    if @replay is none { Console.print("To keep this case, add --save FILE.") }
+    return
+  }
+
+  io.save_or_print(file.path(), add => add("{case.encode()}\n"))
+  var words: List<Text> = ["pipetest", "--input={@input.text()}", "--replay={file.text()}"]
+  if @timeout is some(limit) { words.push("--timeout={limit}") }
+  words += ["--", copy @command.text()] + @arguments.texts()
+  Console.print("Saved. To replay it:")
+  Console.print("  {words.map(word => shlex.quote(word)).join(" ")}")
 }
 
 fn main() -> u8 {

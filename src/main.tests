@@ -1,5 +1,5 @@
 // These tests run the real main on a simulated machine. The scripts in test/ use real commands.
-import server/scenarios { CommandResult, run_command }
+import server/scenarios { CommandResult, read_file, run_command }
 
 fn with_tool(scene: fn()) {
   scenarios.run(main, autostart: false, files: [("in", "a\nb\n")], scene)
@@ -13,5 +13,21 @@ test "a wrong command line or a missing sample exits with 2" with scenarios {
     expect run_command("-i in --timeout 0s cat").exit_code == 2
     expect run_command("-i x cat")
       == CommandResult { exit_code: 2, stderr: "pipetest: \"x\": no such file or folder\n" }
+  })
+}
+
+test "the sample is never overwritten by a case" with scenarios {
+  with_tool(() => {
+    expect run_command("-i in --save ./in cat")
+      == CommandResult { exit_code: 2, stderr: "pipetest: --save would overwrite the sample\n" }
+    expect read_file("in") == "a\nb\n"
+  })
+}
+
+test "a case that can't be replayed exits with 2, before the command is run" with scenarios {
+  with_tool(() => {
+    expect run_command("-i in --replay x cat").exit_code == 2
+    expect run_command("-i in --replay in cat").stderr.contains("the case isn't valid")
+    expect run_command("-i in --replay x --save y cat").stderr.contains("can't be used together")
   })
 }

@@ -27,8 +27,8 @@ pub fn unstable(runs: Unstable) -> List<Text> {
   heading + comparison("first", runs.first, "later", runs.later)
 }
 
-pub fn passed(schedules: Int) -> List<Text> {
-  ["PASS: no fault in {schedules.with_noun("schedule", "schedules")}."]
+pub fn passed(runs: Int) -> List<Text> {
+  ["PASS: no fault in {runs.with_noun("awkward run", "awkward runs")}."]
 }
 
 pub fn failed(finding: Finding, recorded: Baseline, sample: [u8]) -> List<Text> {

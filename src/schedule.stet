@@ -1,5 +1,6 @@
 // A schedule is a list of steps, each of which is one awkward thing to do to a run. Their order
 // doesn't matter, any of them can be left out, and a calm run has none.
+import json { Json }
 
 pub type Millis = Int where it >= 1
 
@@ -15,6 +16,8 @@ pub type Step =
   | clog(room: Size, ms: Millis)
   // After `at` bytes of output, close the reading end.
   | hang_up(at: Size)
+
+pub Step is Json
 
 pub fn Step.wait(self) -> Millis? {
   match self {
