@@ -4,6 +4,7 @@ import io
 import shlex
 import sockets
 import system
+import tasks
 import ./bench { Bench }
 import ./calm { Baseline, RunCount, Unstable }
 import ./plan { Trial }
@@ -125,6 +126,8 @@ fn main() -> u8 {
   (exit_code, received) = sockets.until_signal([:int, :term, :hup], 10s, () => {
     (test_command(options).code) catch e {
       match e {
+        // The signal ends the program below, and whatever it interrupted isn't worth reporting.
+        _ if tasks.is_canceled() => Status.cannot_test.code
         Unstable(runs) => {
           print(report.unstable(runs))
           Status.unstable.code

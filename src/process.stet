@@ -95,24 +95,21 @@ fn Streams.serve(edit self, child: exec.Child, sample: [u8], limits: Limits) -> 
     if idle >= limits.time and not @input.stop_waiting_for_reads(now) { return :hung }
 
     // Nothing announces that a pipe has been emptied, so the loop looks again soon after a write,
-    // and less often as time passes.
-    @wait_for_event(
-      now,
-      if has_exited { none } else { child.id() },
-      (idle.abs() / 4).clamp(50us, 2ms),
-    )
+    // and less often as time passes. That's how it notices an exit too, since a wait for the child
+    // would return at once, again and again, if the child had been suspended.
+    @wait_for_output(now, (idle.abs() / 4).clamp(50us, 2ms))
   }
 
   fail CannotTest { reason: "interrupted" }
 }
 
-fn Streams.wait_for_event(self, now: MonotonicTime, running: exec.ChildId?, longest: Duration) {
+fn Streams.wait_for_output(self, now: MonotonicTime, longest: Duration) {
   var targets = List<exec.Awaited>()
-  if running is some(child) { targets.push(:child(child)) }
   if @output.wants_input(now) { targets.push(:readable(@output.pipe.read_end.id())) }
   if @errors.is_reading { targets.push(:readable(@errors.pipe.read_end.id())) }
 
-  if tasks.limit_waits(longest, () => Exec.wait_for_any(targets)) is :unknown {
+  if targets.is_empty()
+      or tasks.limit_waits(longest, () => Exec.wait_for_any(targets)) is :unknown {
     _ = tasks.sleep(longest)
   }
 }

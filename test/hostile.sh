@@ -24,6 +24,12 @@ expect_text err "doesn't finish"
 expect_exit 2 -i sample --max-output 1 yes
 expect_text err 'prints more than'
 
+# It suspends itself, or kills its whole process group.
+expect_exit 2 -i sample --timeout 300ms sh -c 'kill -STOP $$'
+expect_text err "doesn't finish"
+expect_exit 2 -i sample sh -c 'kill 0'
+expect_text err 'killed by SIGTERM'
+
 # A process that it leaves behind may finish the answer, and is killed once the run is over.
 expect_exit 0 -i sample --pause 20ms sh -c 'exec 3<&0; (sleep 0.02; cat <&3) &'
 expect_text out '40 bytes'
@@ -40,6 +46,7 @@ code=0
 wait $! || code=$?
 [ "$code" = 143 ] || fail "expected to end by SIGTERM, but got $code"
 expect_gone signaled
+[ ! -s err ] || fail "an interruption was reported as an error"
 
 expect_exit 2 -i sample no-such-command
 expect_text err "can't run no-such-command"
