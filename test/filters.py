@@ -87,7 +87,20 @@ def hangs_if_the_reader_leaves_midway():
         time.sleep(100 if written else 0)
 
 
-# These two are unusual, but sound.
+def gives_up_on_a_slow_reader():
+    data = read_all()
+    while data and select.select([], [1], [], 0.5)[1]:
+        data = data[os.write(1, data[:4096]):]
+
+
+# The rest are unusual, but sound.
+def logs_its_reads():
+    pieces = list(chunks())
+    with open("reads", "a") as log:
+        print(*map(len, pieces), file=log)
+    os.write(1, b"".join(pieces))
+
+
 def is_slow_on_each_read():
     for chunk in chunks():
         time.sleep(0.05)

@@ -1,0 +1,36 @@
+#!/bin/sh
+# The command meets just the schedule that a case describes.
+set -eu
+. "$(dirname "$0")/helpers.sh"
+
+write_case() {
+  printf '{"sample_sha256":"%s","steps":[%s]}' "$(sha256sum < "$1" | cut -d ' ' -f 1)" "$2" > case
+}
+
+expect_reads() {
+  actual=$(sort -u reads | tr '\n' ';')
+  [ "$actual" = "$1" ] || fail "expected reads of $1 but got $actual"
+  rm reads
+}
+
+# A calm run takes one read. The steps may be in any order, repeated, or at either end.
+write_case sample '{"cut":39},{"cut":4},{"pause":[5,10]},{"cut":5},{"cut":0},{"cut":40}'
+expect_exit 0 -i sample --replay case "$python" -S "$filters" logs_its_reads
+expect_reads '4 1 34 1;40;'
+
+# A large sample is split after each pipeful in every run, and a cut doesn't move those places.
+head -c 150000 /dev/urandom > large
+write_case large '{"cut":70000},{"clog":[4096,10]},{"stall":[10,10]}'
+expect_exit 0 -i large --replay case "$python" -S "$filters" logs_its_reads
+expect_reads '65536 4464 61072 18928;65536 65536 18928;'
+
+# A stall midway lets the pipe fill, so the answer gets a pipeful further and no more.
+write_case large '{"stall":[8192,1500]}'
+expect_exit 1 -i large --runs 2 --replay case "$python" -S "$filters" gives_up_on_a_slow_reader
+expect_text out 'FAIL: the command reported success with only part of the answer'
+expect_text out 'awkward  73,728 bytes of output'
+
+# A command that exits before the reader gets to leave owes the whole answer.
+write_case sample '{"clog":[0,1500]},{"hang_up":0}'
+expect_exit 1 -i sample --runs 2 --replay case "$python" -S "$filters" drops_what_does_not_fit
+expect_text out 'FAIL: the command reported success with only part of the answer'
