@@ -19,15 +19,17 @@ const calm_timeout = 30s
 
 // Feeds a filter in awkward fragments, stalls its output and hangs up early.
 data Options {
-  input: cli.FileOrDash,        // the sample input, or - for standard input
-  save: cli.File?,              // where to save a case that fails
-  replay: cli.File?,            // try only this saved case
-  runs: RunCount = 3,           // how many calm runs to record, and how many replays of a failure
-  pause: Pause = 200ms,         // how long to pause
-  mixtures: Size = 8,           // how many random schedules to try after the planned ones
-  seed: u64 = 1,                // picks among the possible schedules
-  shrink_tries: Size = 300,     // how many smaller schedules to try at most
-  timeout: Timeout?,            // how long the command may go without reading or finishing
+  input: cli.FileOrDash,       // the sample input
+  save: cli.File?,             // where to save a case that fails
+  replay: cli.File?,           // try only this saved case
+  runs: RunCount = 3,          // how many calm runs to record, and how many replays of a failure
+  pause: Pause = 200ms,        // how long to pause
+  mixtures: MixtureCount = 8,  // how many random schedules to try after the planned ones
+  seed: u64 = 1,               // picks among the possible schedules
+  shrink_tries: Size = 300,    // how many smaller schedules to try at most
+  // how long the command may go without reading or finishing (by default 30s in a calm run, and 2s
+  // more than ten calm runs take in an awkward one)
+  timeout: Timeout?,
   max_output: Mebibytes = 256,  // how much a calm run may print, in MiB
   command: cli.Setting,         // the filter to test
   arguments: cli.Rest,          // its arguments
@@ -35,6 +37,8 @@ data Options {
 
 Options is cli.Cli {
   input as "-i --input FILE"
+  save as "--save FILE"
+  replay as "--replay FILE"
   pause as "--pause DURATION"
   timeout as "--timeout DURATION"
   max_output as "--max-output MIB"
@@ -44,6 +48,7 @@ Options is cli.Cli {
 
 type Pause = Duration where 1ms <= it <= 1h, "has to be from 1ms to 1h"
 type Timeout = Duration where it >= 1ms, "has to be at least 1ms"
+type MixtureCount = Int where 0 <= it <= 10_000  // They're all planned, in memory, at the start.
 type Mebibytes = Int where 1 <= it <= 1 << 24
 
 table Status  | code: u8 {

@@ -11,6 +11,7 @@ test "a wrong command line or a missing sample exits with 2" with scenarios {
     expect run_command("cat").exit_code == 2
     expect run_command("-i in").exit_code == 2
     expect run_command("-i in --timeout 0s cat").exit_code == 2
+    expect run_command("-i in --mixtures 10001 cat").exit_code == 2
     expect run_command("-i x cat")
       == CommandResult { exit_code: 2, stderr: "pipetest: \"x\": no such file or folder\n" }
   })

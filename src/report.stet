@@ -46,7 +46,7 @@ pub fn failed(finding: Finding, recorded: Baseline, sample: [u8]) -> List<Text> 
 fn case(finding: Finding, sample: [u8]) -> List<Text> {
   steps = finding.failure.steps
   origin: Text = if steps.size < finding.steps_at_first {
-    ", down from {finding.steps_at_first}"
+    ", down from {finding.steps_at_first.with_commas()}"
   } else {
     ""
   }
