@@ -19,3 +19,30 @@
    was saved.
 6. The tester never deadlocks, whatever my command does with its streams, and leaves none of its
    processes running.
+
+## Other rules
+- A run is over when the command has exited and its output has ended, so a process that it leaves
+  behind may finish the answer. Any that remain then are killed, even daemons.
+- The command has no controlling terminal.
+- A run has hung when the command takes no input and doesn't finish for the time limit. Printing
+  doesn't restart that clock, and the tester's own pauses and stalls don't count.
+- If a command leaves a fragment unread for the whole time limit, the rest of the sample is written
+  without waiting for its reads, and it gets the time limit again.
+- Every run, even a calm one, splits a large sample after each 64 KiB, so that its reads repeat. A
+  fault at one of those places becomes part of the calm answer.
+- A schedule has at most 2,048 cuts. If there are more places, the seed picks among them, and "a
+  byte at a time" covers only the start of the sample.
+- A calm answer may have any exit code. If every calm run hangs, dies of the same signal or prints
+  more than `--max-output`, there's no answer, and the tester exits with 2.
+- An awkward run is stopped, and fails, once it has printed 64 KiB more than the calm answer.
+- If the command exits before the reader gets to hang up, the run is judged as on an open pipe.
+- A crash that a shell wrapper turns into an exit code counts as that exit code.
+- Each replay of a failure is followed by a calm run. If not every replay fails, 20 more calm runs
+  have to agree, and then it's still a FAIL, but is marked intermittent. One that never fails again
+  isn't shrunk.
+- A smaller schedule is kept if it fails twice in a row, with any fault. A wait isn't shrunk below
+  10 ms or the length of a calm run, and is then doubled as a margin.
+- `--replay` records new calm runs, tries the case up to `--runs` times and doesn't shrink it. It
+  refuses a case that was saved for another sample.
+- `--save` only writes on a FAIL, and replaces any file there but the sample.
+- The sample, the calm answer and a few awkward outputs are held in memory.
