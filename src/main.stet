@@ -117,11 +117,16 @@ fn Options.save_case(self, case: saved.Case) {
   }
 
   io.save_or_print(file.path(), add => add("{case.encode()}\n"))
-  var words: List<Text> = ["pipetest", "--input={@input.text()}", "--replay={file.text()}"]
-  if @timeout is some(limit) { words.push("--timeout={limit}") }
-  words += ["--", copy @command.text()] + @arguments.texts()
-  Console.print("Saved. To replay it:")
-  Console.print("  {words.map(word => shlex.quote(word)).join(" ")}")
+  Console.print("Saved. To replay it:\n  {@replay_line(file)}")
+}
+
+fn Options.replay_line(self, case_file: cli.File) -> Text {
+  var line =
+    "pipetest --input={shlex.quote(@input.text())} --replay={shlex.quote(case_file.text())}"
+  if @timeout is some(limit) { line.add(" --timeout={limit}") }
+  line.add(" -- {shlex.quote(@command.text())}")
+  for argument in @arguments.texts() { line.add(" {shlex.quote(argument)}") }
+  line
 }
 
 fn main() -> u8 {
