@@ -46,6 +46,7 @@ pub fn record(runs: RunCount, limits: Limits) -> Baseline {
 
 // Makes more calm runs, and fails with `Unstable` unless they still agree.
 pub fn Baseline.recheck(self, runs: Size) {
+  proved require runs >= 1
   claim if succeeds {
     subject.run.calls.size == runs and every subject.run(_, _) returned run { gives(run, @answer) }
   }

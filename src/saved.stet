@@ -18,6 +18,7 @@ pub fn Case.new(sample: [u8], steps: [Step]) -> Case {
 
 pub fn Case.encode(self) -> Text {
   claim json.try_decode<Case>(result) == self
+  claim json.spells(result, self)  // So the strict reader below gives the same.
 
   json.encode(self)
 }
