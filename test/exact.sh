@@ -3,10 +3,6 @@
 set -eu
 . "$(dirname "$0")/helpers.sh"
 
-write_case() {
-  printf '{"sample_sha256":"%s","steps":[%s]}' "$(sha256sum < "$1" | cut -d ' ' -f 1)" "$2" > case
-}
-
 expect_reads() {
   actual=$(sort -u reads | tr '\n' ';')
   [ "$actual" = "$1" ] || fail "expected reads of $1 but got $actual"

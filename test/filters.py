@@ -1,4 +1,5 @@
 # Filters that are right on a file and wrong in a pipe, each in one way: filters.py NAME
+import json
 import os
 import select
 import signal
@@ -22,6 +23,14 @@ def decodes_each_read():
 def converts_each_read():
     for chunk in chunks():
         os.write(1, chunk.replace(b"\r\n", b"\n"))
+
+
+def parses_each_read():
+    print(len([json.loads(line) for chunk in chunks() for line in chunk.splitlines()]))
+
+
+def counts_lines_in_each_read():
+    print(sum(len(chunk.splitlines()) for chunk in chunks()))
 
 
 def drops_a_lone_last_byte():

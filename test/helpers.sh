@@ -30,4 +30,9 @@ expect_gone() {
   done
 }
 
+# Saves some steps for a sample in the file case.
+write_case() {
+  printf '{"sample_sha256":"%s","steps":[%s]}' "$(sha256sum < "$1" | cut -d ' ' -f 1)" "$2" > case
+}
+
 printf 'café au lait\r\n€5 for 🍰\r\nlast line\n' > sample
