@@ -4,6 +4,7 @@
 // feeder keeps a copy of the reading end, and only writes a fragment once it sees that the one
 // before has been read. So the command's reads end at the same bytes however busy the machine is.
 import net
+import ./pieces
 import ./pipes { Pipe }
 import ./schedule { Step, Stop }
 
@@ -12,15 +13,13 @@ pub type Feeder {
   pub readonly busy_until: MonotonicTime,  // when it last made progress, or when its pause ends
   stops: List<Stop>,                       // those still to come, with the next one last
   sent: Size = 0,
+  piece_end: Size = 0,  // where the latest piece ends
   waits_for_reads: Bool = true,
   is_closed: Bool = false,
 }
 
-pub fn Feeder.open(steps: [Step], sample_size: Size) -> Feeder {
-  // Every run stops after each pipeful, so that a large sample is always split at the same places.
-  var stops = schedule.input_stops(steps)
-  for at in pipes.capacity..sample_size by pipes.capacity { stops.push(Stop { at }) }
-  stops.sort_by_int(stop => -stop.at)
+pub fn Feeder.open(steps: [Step]) -> Feeder {
+  stops = schedule.input_stops(steps).sorted_by(stop => -stop.at)
   Feeder { pipe: pipes.open(), busy_until: Clock.monotonic(), stops }
 }
 
@@ -49,7 +48,12 @@ fn Feeder.step(edit self, sample: [u8], now: MonotonicTime) -> Bool {
     Net.close(@pipe.write_end)
     @is_closed = true
   } else {
-    fragment_end = @stops.last()?.at else sample.size
+    if @sent == @piece_end {
+      if @waits_for_reads and @pipe.has_unread_bytes() { return false }
+      @piece_end = pieces.end(sample, @sent)
+    }
+
+    fragment_end = min(@stops.last()?.at else sample.size, @piece_end)
     count = @pipe.write(sample[@sent..fragment_end])
     if count == 0 { return false }
     @sent += count

@@ -35,7 +35,7 @@ fn Process.run_once(self, steps: [Step], limits: Limits) -> Run {
   claim Net.read never called and Net.write never called
 
   var streams = Streams {
-    input: Feeder.open(steps, @sample.size),
+    input: Feeder.open(steps),
     output: OutputReader.open(steps),
     errors: ErrorReader.open(),
   }
