@@ -19,6 +19,8 @@
    was saved.
 6. The tester never deadlocks, whatever my command does with its streams, and leaves none of its
    processes running.
+7. No calm run is split inside a valid character, between CR and LF, or inside a line of at most
+   65,536 bytes.
 
 ## Other rules
 - A run is over when the command has exited and its output has ended, so a process that it leaves
@@ -28,8 +30,7 @@
   doesn't restart that clock, and the tester's own pauses and stalls don't count.
 - If a command leaves a fragment unread for the whole time limit, the rest of the sample is written
   without waiting for its reads, and it gets the time limit again.
-- Every run, even a calm one, splits a large sample after each 64 KiB, so that its reads repeat. A
-  fault at one of those places becomes part of the calm answer.
+- A line's size includes its line feed.
 - A schedule has at most 2,048 cuts. If there are more places, the seed picks among them, and "a
   byte at a time" covers only the start of the sample.
 - A calm answer may have any exit code. If every calm run hangs, dies of the same signal or prints

@@ -48,6 +48,19 @@ times, with your rights, so it has to be safe to repeat.
 | 2 | A wrong option, a file that can't be read or saved, or a command that has no calm answer |
 | 3 | UNSTABLE: calm runs disagree, so no schedule is blamed |
 
+## Calm runs
+
+The answer is the standard output and exit code that the first, calm runs agree on. Standard error is
+never compared.
+
+A calm run is fed through a pipe too. A sample of up to 65,536 bytes comes in one piece, and so does
+the last part of a larger one. Every other piece ends just after the last line feed in its 65,536
+bytes. If they have none, it ends at the last place that's neither inside a valid UTF-8 character nor
+between CR and LF. An awkward run has the same splits, and its own steps as well.
+
+One limit remains: a filter that breaks even at a calm split has that in its calm answer, and may
+pass. If yours needs several lines or a longer one in each read, try a sample that fits in one piece.
+
 ## Schedules
 
 A schedule is a list of steps. A saved case has them as JSON, which you can edit, beside the sample's

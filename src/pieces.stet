@@ -23,7 +23,15 @@ pub fn end(sample: [u8], start: Size) -> Size {
   // The harm: a calm run is split where a filter may break.
   claim is_calm_split(sample, result)
 
-  min(start + pipes.capacity, sample.size)
+  limit = start + pipes.capacity
+  if sample.size <= limit { return sample.size }
+  if sample[start..limit].find_last('\n') is some(at) { return start + at + 1 }
+  if sample[limit - 1] == '\r' and sample[limit] == '\n' { return limit - 1 }
+  for lead in limit - 3..limit {
+    if sample.decode_char(lead) is some((_, size)) and lead + size > limit { return lead }
+  }
+
+  limit
 }
 
 pub spec fn is_calm_split(sample: [u8], at: Int) -> Bool {

@@ -14,8 +14,14 @@ write_case sample '{"cut":39},{"cut":4},{"pause":[5,10]},{"cut":5},{"cut":0},{"c
 expect_exit 0 -i sample --replay case "$python" -S "$filters" logs_its_reads
 expect_reads '4 1 34 1;40;'
 
-# A large sample is split after each pipeful in every run, and a cut doesn't move those places.
-head -c 150000 /dev/urandom > large
+# Every run splits a large sample after the last line that fits, and a cut doesn't move those places.
+seq -f '%099g' 1500 > lines
+write_case lines '{"cut":65536},{"pause":[131000,10]}'
+expect_exit 0 -i lines --replay case "$python" -S "$filters" logs_its_reads
+expect_reads '65500 36 65464 19000;65500 65500 19000;'
+
+# With no lines or characters to keep whole, it's split after each pipeful.
+head -c 150000 /dev/urandom | LC_ALL=C tr '\n\302-\364' '\200' > large
 write_case large '{"cut":70000},{"clog":[4096,10]},{"stall":[10,10]}'
 expect_exit 0 -i large --replay case "$python" -S "$filters" logs_its_reads
 expect_reads '65536 4464 61072 18928;65536 65536 18928;'
