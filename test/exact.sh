@@ -3,12 +3,6 @@
 set -eu
 . "$(dirname "$0")/helpers.sh"
 
-expect_reads() {
-  actual=$(sort -u reads | tr '\n' ';')
-  [ "$actual" = "$1" ] || fail "expected reads of $1 but got $actual"
-  rm reads
-}
-
 # A calm run takes one read. The steps may be in any order, repeated, or at either end.
 write_case sample '{"cut":39},{"cut":4},{"pause":[5,10]},{"cut":5},{"cut":0},{"cut":40}'
 expect_exit 0 -i sample --replay case "$python" -S "$filters" logs_its_reads

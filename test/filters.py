@@ -1,9 +1,11 @@
 # Filters that are right on a file and wrong in a pipe, each in one way: filters.py NAME
+import fcntl
 import json
 import os
 import select
 import signal
 import sys
+import termios
 import time
 
 
@@ -121,6 +123,20 @@ def waits_for_the_end():
     hang_up.register(0, select.POLLHUP)
     hang_up.poll()
     os.write(1, read_all())
+
+
+# It leaves a byte in the pipe until more has come, and logs how much had been written each time.
+def stays_a_byte_behind():
+    hang_up = select.poll()
+    hang_up.register(0, select.POLLHUP)
+    data = b""
+    with open("written", "a") as log:
+        while not hang_up.poll(5):
+            unread = int.from_bytes(fcntl.ioctl(0, termios.FIONREAD, bytes(4)), sys.byteorder)
+            if unread > 1:
+                print(len(data) + unread, file=log)
+                data += os.read(0, unread - 1)
+    os.write(1, data + read_all())
 
 
 globals()[sys.argv[1]]()

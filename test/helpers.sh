@@ -22,6 +22,13 @@ expect_text() {
   grep -qF -- "$2" "$1" || fail "expected '$2' in $1"
 }
 
+# Checks the sizes that logs_its_reads saw, with runs that are alike listed once.
+expect_reads() {
+  actual=$(sort -u reads | tr '\n' ';')
+  [ "$actual" = "$1" ] || fail "expected reads of $1 but got $actual"
+  rm reads
+}
+
 # Checks that none of the processes listed in a file is still there.
 expect_gone() {
   [ -s "$1" ] || fail "no process wrote to $1"
