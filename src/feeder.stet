@@ -37,6 +37,17 @@ fn Feeder.step(edit self, sample: [u8], now: MonotonicTime) -> Bool {
     @sent == old @sent + count and bytes[..count] == sample[old @sent..@sent]
   }
 
+  // A write ends at one of the schedule's stops or at the end of a piece, which is a calm place.
+  claim @piece_end == old @piece_end or pieces.is_calm_split(sample, @piece_end)
+  claim every Pipe.write(_, bytes) returned count {
+    if count == bytes.size { @sent == @piece_end or @sent == @stops.last()?.at }
+  }
+
+  // A piece is only begun if the pipe can't split it: the pipe is empty, or the write is atomic.
+  claim before Pipe.write(_, bytes) {
+    if old @sent == old @piece_end { Pipe.has_unread_bytes returned false or bytes.size <= 4096 }
+  }
+
   // The input doesn't end early.
   claim if Net.close called { @sent == sample.size }
 
@@ -53,7 +64,7 @@ fn Feeder.step(edit self, sample: [u8], now: MonotonicTime) -> Bool {
       @piece_end = pieces.end(sample, @sent)
     }
 
-    fragment_end = min(@stops.last()?.at else sample.size, @piece_end)
+    fragment_end = min(@stops.last()?.at else @piece_end, @piece_end)
     count = @pipe.write(sample[@sent..fragment_end])
     if count == 0 { return false }
     @sent += count
