@@ -1,13 +1,10 @@
 # Notes
 
 ## Open questions about the spec
-- **Is a calm run fed from a file or through a pipe?** Here it's a pipe. Sound tools such as `wc`
-  format their answer differently for a file, and fragments would get the blame for that.
-- **Which endings are fair once the reader has left?** The spec only names dying of a broken pipe.
-  Here any exit code is accepted too, even 0, since many sound tools report the write error or leave
-  quietly. A hang, or death by another signal, is a failure.
-- **Is standard error part of the answer?** Here it isn't. The answer is standard output and the
-  exit code.
+- **What if a command doesn't finish a piece of a large sample within the time limit?** It may only
+  be slow, so here it's offered more, in smaller pieces than README.md gives. Rule 7 still holds,
+  so that only works with lines of up to 4,096 bytes. With longer ones the run is called hung, and a
+  slow command needs a longer `--timeout`.
 
 ## Rules that must always hold
 1. My command gets exactly the bytes of my sample, in order, however they're cut.
@@ -23,13 +20,15 @@
    65,536 bytes.
 
 ## Other rules
+- Once the reader has left, any exit code is fair, even 0.
 - A run is over when the command has exited and its output has ended, so a process that it leaves
   behind may finish the answer. Any that remain then are killed, even daemons.
 - The command has no controlling terminal.
 - A run has hung when the command takes no input and doesn't finish for the time limit. Printing
   doesn't restart that clock, and the tester's own pauses and stalls don't count.
-- If a command leaves a fragment unread for the whole time limit, the rest of the sample is written
-  without waiting for its reads, and it gets the time limit again.
+- If a command leaves a fragment unread for the whole time limit, the schedule's steps no longer wait
+  for its reads, and it gets the time limit again. Each time the limit runs out, the pipe is also
+  topped up with whole lines of up to 4,096 bytes, and if any fit, the limit starts again.
 - A line's size includes its line feed.
 - A schedule has at most 2,048 cuts. If there are more places, the seed picks among them, and "a
   byte at a time" covers only the start of the sample.

@@ -24,12 +24,12 @@ pub fn Feeder.open(steps: [Step]) -> Feeder {
 }
 
 // Does all that's due without waiting.
-pub fn Feeder.advance(edit self, sample: [u8], now: MonotonicTime) {
-  while not @is_closed and now >= @busy_until and @step(sample, now) {}
+pub fn Feeder.advance(edit self, sample: [u8], now: MonotonicTime, is_overdue: Bool = false) {
+  while not @is_closed and now >= @busy_until and @step(sample, now, is_overdue) {}
 }
 
 // Writes, passes a stop or ends the input. Returns false if it has to wait for the command.
-fn Feeder.step(edit self, sample: [u8], now: MonotonicTime) -> Bool {
+fn Feeder.step(edit self, sample: [u8], now: MonotonicTime, is_overdue: Bool) -> Bool {
   // What goes into the pipe carries on from what went before, and `sent` counts just that.
   claim Pipe.write.calls.size <= 1
   claim if Pipe.write never called { @sent == old @sent }
@@ -59,27 +59,33 @@ fn Feeder.step(edit self, sample: [u8], now: MonotonicTime) -> Bool {
     Net.close(@pipe.write_end)
     @is_closed = true
   } else {
-    if @sent == @piece_end {
-      if @waits_for_reads and @pipe.has_unread_bytes() { return false }
-      @piece_end = pieces.end(sample, @sent)
-    }
-
-    fragment_end = min(@stops.last()?.at else @piece_end, @piece_end)
+    piece_end = @next_split(sample, is_overdue) else return false
+    fragment_end = min(@stops.last()?.at else piece_end, piece_end)
     count = @pipe.write(sample[@sent..fragment_end])
     if count == 0 { return false }
     @sent += count
+    @piece_end = piece_end
     @busy_until = now
   }
 
   true
 }
 
-// A command may fairly leave a fragment unread until more has come. So before a run is called hung,
-// the rest of the sample is offered as an ordinary writer would. Returns false if that has been
-// tried, or there's nothing more to offer.
-pub fn Feeder.stop_waiting_for_reads(edit self, now: MonotonicTime) -> Bool {
-  if @is_closed or not @waits_for_reads { return false }
+// Returns where the piece to write ends, or none if it has to wait for the last one to be read.
+// There's no telling how much room is left behind unread bytes, so only an atomic write is safe.
+fn Feeder.next_split(self, sample: [u8], is_overdue: Bool) -> Size? {
+  if @sent < @piece_end { return @piece_end }
+  if not @pipe.has_unread_bytes() { return pieces.end(sample, @sent) }
+  if is_overdue { pieces.end_of_lines(sample, @sent, pipes.atomic_write) } else { none }
+}
+
+// A command may be reading slowly, or fairly leave a fragment unread until more has come. So before
+// a run is called hung, the schedule's cuts are given up, and the pipe is topped up with whole
+// lines. Returns false if neither gives the command another chance.
+pub fn Feeder.offer_more(edit self, sample: [u8], now: MonotonicTime) -> Bool {
+  if @is_closed { return false }
+  if @waits_for_reads { @busy_until = now }
   @waits_for_reads = false
-  @busy_until = now
-  true
+  @advance(sample, now, is_overdue: true)
+  @busy_until >= now
 }

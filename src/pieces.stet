@@ -23,15 +23,21 @@ pub fn end(sample: [u8], start: Size) -> Size {
   // The harm: a calm run is split where a filter may break.
   claim is_calm_split(sample, result)
 
+  if end_of_lines(sample, start, pipes.capacity) is some(at) { return at }
   limit = start + pipes.capacity
-  if sample.size <= limit { return sample.size }
-  if sample[start..limit].find_last('\n') is some(at) { return start + at + 1 }
   if sample[limit - 1] == '\r' and sample[limit] == '\n' { return limit - 1 }
   for lead in limit - 3..limit {
     if sample.decode_char(lead) is some((_, size)) and lead + size > limit { return lead }
   }
 
   limit
+}
+
+// Returns where the lines that fit in `max_bytes` end, or none if not even one does.
+pub fn end_of_lines(sample: [u8], start: Size, max_bytes: Size) -> Size? {
+  if sample.size - start <= max_bytes { return sample.size }
+  line_feed = try sample[start..start + max_bytes].find_last('\n')
+  start + line_feed + 1
 }
 
 pub spec fn is_calm_split(sample: [u8], at: Int) -> Bool {

@@ -7,6 +7,9 @@ import ./subject { CannotTest }
 pub const capacity = 65_536
 pub const page = 4096
 
+// A write of up to this many bytes goes in whole or not at all (PIPE_BUF).
+pub const atomic_write = 4096
+
 pub data Pipe { read_end: net.Conn, write_end: net.Conn }
 
 pub fn open() -> Pipe {

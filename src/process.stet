@@ -92,7 +92,7 @@ fn Streams.serve(edit self, child: exec.Child, sample: [u8], limits: Limits) -> 
     // The tester's own delays don't count against the command. Output doesn't count as progress, or
     // a command that prints forever would never be stopped.
     idle = now - max(@input.busy_until, @output.busy_until)
-    if idle >= limits.time and not @input.stop_waiting_for_reads(now) { return :hung }
+    if idle >= limits.time and not @input.offer_more(sample, now) { return :hung }
 
     // Nothing announces that a pipe has been emptied, so the loop looks again soon after a write,
     // and less often as time passes. That's how it notices an exit too, since a wait for the child
