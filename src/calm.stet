@@ -21,6 +21,11 @@ pub fn record(runs: RunCount, limits: Limits) -> Baseline {
       and every subject.run(_, _) returned run { gives(run, result.answer) }
   }
 
+  // There's only an answer if the command has worked at least once.
+  claim if succeeds {
+    any subject.run(_, _) returned run { run.ending == :exited(0) or run.error_tail.is_empty() }
+  }
+
   first = subject.run([], limits)
   var slowest = first.elapsed
   for _ in 1..runs {
