@@ -18,6 +18,7 @@
    processes running.
 7. No calm run is split inside a valid character, between CR and LF, or inside a line of at most
    65,536 bytes.
+8. A command whose first calm runs all fail with a complaint never gets a PASS.
 
 ## Other rules
 - Once the reader has left, any exit code is fair, even 0.
@@ -32,8 +33,9 @@
 - A line's size includes its line feed.
 - A schedule has at most 2,048 cuts. If there are more places, the seed picks among them, and "a
   byte at a time" covers only the start of the sample.
-- A calm answer may have any exit code. If every calm run hangs, dies of the same signal or prints
-  more than `--max-output`, there's no answer, and the tester exits with 2.
+- If every calm run hangs, dies of the same signal or prints more than `--max-output`, there's no
+  answer, and the tester exits with 2.
+- Even a blank line on standard error is a complaint. The one that's shown is the first run's.
 - An awkward run is stopped, and fails, once it has printed 64 KiB more than the calm answer.
 - If the command exits before the reader gets to hang up, the run is judged as on an open pipe.
 - A crash that a shell wrapper turns into an exit code counts as that exit code.

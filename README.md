@@ -53,6 +53,17 @@ times, with your rights, so it has to be safe to repeat.
 The answer is the standard output and exit code that the first, calm runs agree on. Standard error is
 never compared.
 
+If those runs agree on an exit code other than 0, and each wrote anything to standard error, there's
+no calm answer, whatever they printed. That's what a mistyped script name looks like. pipetest then
+tries no schedule, saves nothing and exits with 2, also for a replay. It prints only the exit code and
+the end of the complaint, on standard error. A silent nonzero exit, as from a search that finds
+nothing, is an answer, and so is exit code 0 with warnings.
+
+To test a command that's meant to reject its sample, redirect its standard error. `2>&1` makes the
+message part of the answer, and `2>/dev/null` leaves it out:
+
+    pipetest --input /tmp/sample.txt sh -c 'python3 -m json.tool 2>&1'
+
 A calm run is fed through a pipe too. A sample of up to 65,536 bytes comes in one piece, and so does
 the last part of a larger one. Every other piece ends just after the last line feed in its 65,536
 bytes. If they have none, it ends at the last place that's neither inside a valid UTF-8 character nor

@@ -15,6 +15,9 @@ pub type Baseline {
 // Two calm runs that disagree.
 pub data Unstable { first: Run, later: Run }
 
+// Every calm run wrote to standard error, and failed in the same way.
+pub data Complaint { exit_code: Int, error_tail: List<u8> }
+
 pub fn record(runs: RunCount, limits: Limits) -> Baseline {
   claim if succeeds {
     subject.run.calls.size == runs
@@ -26,15 +29,27 @@ pub fn record(runs: RunCount, limits: Limits) -> Baseline {
     any subject.run(_, _) returned run { run.ending == :exited(0) or run.error_tail.is_empty() }
   }
 
+  // It's only turned away for complaining if every run did so, and failed.
+  claim if fails Complaint(_) {
+    subject.run.calls.size == runs and every subject.run(_, _) returned run {
+      run.ending != :exited(0) and not run.error_tail.is_empty()
+    }
+  }
+
   first = subject.run([], limits)
-  var slowest = first.elapsed
+  var slowest = first.elapsed, always_complains = not first.error_tail.is_empty()
   for _ in 1..runs {
     later = subject.run([], limits)
     if not agree(first, later) { fail Unstable { first, later } }
     slowest = max(slowest, later.elapsed)
+    if later.error_tail.is_empty() { always_complains = false }
   }
 
   exit_code = match first.ending {
+    :exited(code) if code != 0 and always_complains => fail Complaint {
+      exit_code: code,
+      error_tail: first.error_tail,
+    }
     :exited(code) => code
     :killed(signal) => fail no_answer("is killed by {verdict.signal_name(signal)}")
     :hung => fail no_answer("doesn't finish within --timeout ({limits.time})")

@@ -30,3 +30,28 @@ test "a command that never gives an answer can't be tested" {
   ending: Ending = each(:hung, :overflowed)
   expect record_of([run_of("a", ending), run_of("aa", ending)]) fails CannotTest { .. }
 }
+
+fn complaining(exit_code: Int, output: Str = "a") -> Run {
+  Run { ..run_of(output, :exited(exit_code)), error_tail: ['!'] }
+}
+
+test "a command that always fails with a complaint has no answer, whatever it prints" {
+  expect record_of([complaining(5, each("", "a"))]) fails Complaint {
+    exit_code: 5,
+    error_tail: ['!'],
+  }
+}
+
+test "a success with warnings is an answer, and so is a failure that's silent even once" {
+  expect record_of([complaining(0)]).answer.exit_code == 0
+
+  var runs = List.filled(3, complaining(1))
+  runs[each(0..3)] = run_of("a", :exited(1))
+  expect record_of(runs).answer.exit_code == 1
+}
+
+test "runs that complain and disagree are unstable" {
+  var runs = List.filled(3, complaining(1))
+  runs[each(0..3)] = each(complaining(2), complaining(1, "b"))
+  expect record_of(runs) fails Unstable { .. }
+}

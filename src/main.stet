@@ -6,7 +6,7 @@ import sockets
 import system
 import tasks
 import ./bench { Bench }
-import ./calm { Baseline, RunCount, Unstable }
+import ./calm { Baseline, Complaint, RunCount, Unstable }
 import ./plan { Trial }
 import ./process { Process }
 import ./report
@@ -141,6 +141,10 @@ fn main() -> u8 {
         Unstable(runs) => {
           print(report.unstable(runs))
           Status.unstable.code
+        }
+        Complaint(problem) => {
+          io.print_error("pipetest: " + report.complaint(problem).join("\n"))
+          Status.cannot_test.code
         }
         CannotTest(problem) =>
           io.report(Status.cannot_test.code, "pipetest: {system.unquoted_line(problem.reason)}")

@@ -1,7 +1,7 @@
 // The words of the report. Each function returns lines for main to print.
 import codec
 import ./bench { Failure }
-import ./calm { Baseline, Unstable }
+import ./calm { Baseline, Complaint, Unstable }
 import ./difference
 import ./plan
 import ./schedule { Step }
@@ -17,9 +17,17 @@ pub fn baseline(recorded: Baseline, runs: Int) -> List<Text> {
     "{runs} calm runs agree: {outcome(answer.output, :exited(answer.exit_code))}",
   ]
 
-  // A command that only complains about its arguments would pass every schedule.
+  // A warning may explain an odd answer.
   if answer.exit_code != 0 or answer.output.is_empty() { lines += errors(recorded.error_tail) }
   lines
+}
+
+pub fn complaint(problem: Complaint) -> List<Text> {
+  heading: List<Text> = [
+    "even in calm runs, the command complains and fails with exit code {problem.exit_code}",
+  ]
+
+  heading + errors(problem.error_tail)
 }
 
 pub fn unstable(runs: Unstable) -> List<Text> {
