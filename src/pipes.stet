@@ -7,6 +7,9 @@ import ./subject { CannotTest }
 pub const capacity = 65_536
 pub const page = 4096
 
+// How far Linux usually lets a command enlarge one.
+pub const max_capacity = 1 << 20
+
 // A write of up to this many bytes goes in whole or not at all (PIPE_BUF).
 pub const atomic_write = 4096
 

@@ -97,10 +97,18 @@ pub type ErrorReader {
 
 pub fn ErrorReader.open() -> ErrorReader { ErrorReader { pipe: pipes.open() } }
 
+// Reads all that was in the pipe, since the run may be over. It stops after the most that a pipe
+// can hold, so that a flood can't starve the other streams.
 pub fn ErrorReader.advance(edit self) {
-  if not @is_reading { return }
-  if @recent.size > error_tail_bytes { @recent.remove_range(0, @recent.size - error_tail_bytes) }
-  @is_reading = @pipe.read(edit @recent, pipes.capacity) is not none
+  var bytes_left = pipes.max_capacity
+  while @is_reading and bytes_left > 0 {
+    if @recent.size > error_tail_bytes { @recent.remove_range(0, @recent.size - error_tail_bytes) }
+    match @pipe.read(edit @recent, pipes.capacity) {
+      none => @is_reading = false
+      some(0) => return
+      some(count) => bytes_left -= count
+    }
+  }
 }
 
 pub fn ErrorReader.tail(self) -> [u8] { @recent.last_items(error_tail_bytes) }
