@@ -2,9 +2,9 @@
 
 ## Open questions about the spec
 - **What if a command doesn't finish a piece of a large sample within the time limit?** It may only
-  be slow, so here it's offered more, in smaller pieces than README.md gives. Rule 7 still holds,
-  so that only works with lines of up to 4,096 bytes. With longer ones the run is called hung, and a
-  slow command needs a longer `--timeout`.
+  be slow, so here it's offered more, in smaller pieces than README.md gives, which moves the later
+  splits. Rule 7 still holds, so that only works with lines of up to 4,096 bytes. With longer ones
+  the run is called hung, and a slow command needs a longer `--timeout`.
 
 ## Rules that must always hold
 1. My command gets exactly the bytes of my sample, in order, however they're cut.

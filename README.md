@@ -96,6 +96,12 @@ stops at the first failure. NOTES.md has the finer rules.
   of SIGPIPE. A hang never passes.
 - Each write to the command carries on through the sample from where the last one ended, and the
   writer only signals the end of input once all of it is written.
+- The pieces are chosen as "Calm runs" says. No piece ends inside a valid character, between CR and
+  LF, or inside a line of at most 65,536 bytes, and that includes the smaller ones that a command is
+  offered once it's overdue (NOTES.md). Each write offers all up to the piece's end or the schedule's
+  next step, and one of over 4,096 bytes only begins a piece if the pipe was seen to be empty.
+- No calm answer is recorded if the first calm runs all fail with a complaint, and no other command
+  is refused for complaining.
 - A calm answer is only recorded if all the first calm runs gave it. A schedule is only blamed after
   the calm runs were checked again, and never if a check found one that disagrees.
 - The search only passes a command after as many attempts as there are schedules, none of which had
@@ -106,9 +112,10 @@ stops at the first failure. NOTES.md has the finer rules.
 ## What's only tested
 
 The proofs take a run's record as given. Making that record is only tested, on real processes, by the
-scripts in test/: that cuts, stalls and hang-ups land where the schedule says, that a hang is told
-from a slow command, that the tester always finishes, and that no process is left behind.
+scripts in test/: that a piece arrives whole (which needs Linux's usual 64 KiB pipe), that cuts, stalls
+and hang-ups land where the schedule says, that a complaint is noticed, that a hang is told from a
+slow command, that the tester always finishes, and that no process is left behind.
 
-The choice of schedules, how small a shrunk case gets, the checks on a saved case and the wording of
-the report are only tested too. A PASS means that these schedules found no fault, and not that none
-could.
+The choice of schedules, how small a shrunk case gets, the checks on a saved case, the tester's exit
+codes and the wording of the report are only tested too. A PASS means that these schedules found no
+fault, and not that none could.
