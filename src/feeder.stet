@@ -43,6 +43,11 @@ fn Feeder.step(edit self, sample: [u8], now: MonotonicTime, is_overdue: Bool) ->
     if count == bytes.size { @sent == @piece_end or @sent == @stops.last()?.at }
   }
 
+  // Unless the command is overdue, the sample alone decides the pieces, whatever the schedule is.
+  claim if not is_overdue and @piece_end != old @piece_end {
+    old @sent >= old @piece_end and @piece_end == pieces.end(sample, old @sent)
+  }
+
   // A piece is only begun if the pipe can't split it: the pipe is empty, or the write is atomic.
   claim before Pipe.write(_, bytes) {
     if old @sent == old @piece_end { Pipe.has_unread_bytes returned false or bytes.size <= 4096 }
