@@ -34,7 +34,9 @@ pub fn Bench.attempt(self, steps: [Step]) -> Failure? {
     }
   }
 
-  claim if succeeds and result is some(failure) { failure.steps == steps }
+  claim if succeeds and result is some(failure) {
+    failure.steps == steps and subject.run returned failure.run
+  }
 
   run = subject.run(steps, @limits)
   fault = try verdict.judge(@baseline.answer, run)

@@ -18,6 +18,9 @@ pub data Settings {
 
 // The plainest schedules come first, since a failure in one of them is quickest to shrink.
 pub fn trials(sample: [u8], answer_size: Size, settings: Settings) -> List<Trial> {
+  // No command passes just because nothing was tried.
+  claim not result.is_empty() and every trial in result { not trial.steps.is_empty() }
+
   var rng = random.new(settings.seed)
   var all =
     input_trials(sample, settings, edit rng) + output_trials(sample.size, answer_size, settings)

@@ -25,6 +25,14 @@ pub fn run(rig: Bench, trials: [Trial], effort: Effort) -> Finding? {
       and every Bench.attempt(_, _) returned outcome { outcome is none }
   }
 
+  // Each of them was really tried, with its own schedule.
+  claim if succeeds and result is none {
+    every trial in trials { Bench.attempt(steps: trial.steps) returned none }
+  }
+
+  // They're all judged by the same calm answer.
+  claim before Bench.attempt(used, _) { used.baseline.answer == rig.baseline.answer }
+
   // It only blames a schedule after further calm runs, and never if one of those disagrees.
   claim if succeeds and result is not none { Baseline.recheck returned _ }
   claim if Baseline.recheck failed _ { fails }

@@ -1,5 +1,6 @@
 import ./calm { Unstable }
 import ./fakes { Fragile, Scripted, bench_for, run_of }
+import ./schedule { Step }
 import ./subject { Subject }
 
 fn two_trials() -> List<Trial> {
@@ -15,6 +16,15 @@ fn search_with(outputs: Str) -> Finding? {
 }
 
 test "a command that always gives the calm answer passes" { expect search_with("a") is none }
+
+test "a fault is found whichever trial shows it" {
+  trials = List.filled_by(5, at => Trial { name: "a cut", steps: [:cut(at)] })
+  needed: List<Step> = [:cut(each(0..5))]
+  with Subject = Fragile { needed } {
+    finding = run(bench_for("right"), trials, Effort { replays: 2, shrink_tries: 0 })
+    expect finding?.failure.steps == needed
+  }
+}
 
 test "a failure that repeats while calm runs agree is blamed on its schedule" {
   finding = search_with("ax" + "xaxa") else panic("the second trial fails")

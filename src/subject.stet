@@ -14,6 +14,15 @@ pub port Subject {
 pub data CannotTest { reason: Text }
 
 pub fn run(steps: [Step], limits: Limits) -> Run {
+  // Other claims count calls of this function, so each has to be one run of just that schedule.
+  claim Subject.run.calls.size == 1
+  claim before Subject.run(asked, given) { asked == steps and given == limits }
+  claim if succeeds {
+    Subject.run returned :finished(result)
+  } else {
+    Subject.run never returned :finished(_)
+  }
+
   match Subject.run(steps, limits) {
     :finished(finished) => finished
     :failed(reason) => fail CannotTest { reason }
