@@ -37,6 +37,15 @@ pub fn run(rig: Bench, trials: [Trial], effort: Effort) -> Finding? {
   claim if succeeds and result is not none { Baseline.recheck returned _ }
   claim if Baseline.recheck failed _ { fails }
 
+  // The case that's shown is no larger than a planned schedule that failed.
+  claim if succeeds and result is some(finding) {
+    any trial in trials {
+      Bench.attempt(steps: trial.steps) returned some(_)
+        and finding.steps_at_first == trial.steps.size
+        and shrink.is_no_larger(finding.failure.steps, trial.steps)
+    }
+  }
+
   for trial in trials {
     outcome = rig.attempt(trial.steps)
     mark = if outcome is none { "ok  " } else { "FAIL" }
@@ -48,6 +57,11 @@ pub fn run(rig: Bench, trials: [Trial], effort: Effort) -> Finding? {
 }
 
 fn investigate(rig: Bench, failure: Failure, effort: Effort) -> Finding {
+  claim if succeeds {
+    result.steps_at_first == failure.steps.size
+      and shrink.is_no_larger(result.failure.steps, failure.steps)
+  }
+
   var finding = Finding {
     failure,
     steps_at_first: failure.steps.size,

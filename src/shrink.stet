@@ -16,6 +16,21 @@ type Shrinker {
 // Any fault counts as a failure, even if it isn't the one that was first seen.
 pub fn shrink(rig: Bench, take failure: Failure, max_tries: Size) -> Shrunk {
   claim if succeeds { result.failure.steps.size <= (old failure).steps.size }
+  claim if succeeds { is_no_larger(result.failure.steps, (old failure).steps) }
+
+  // The harms: the case has a step that the failure never had, or takes longer to replay.
+  claim if succeeds {
+    every step in result.failure.steps {
+      any first in (old failure).steps { includes(first, step) }
+    }
+  }
+
+  claim if succeeds {
+    total_wait(result.failure.steps) <= total_wait((old failure).steps)
+  }
+
+  // A case with no steps would be a calm run, and couldn't be replayed.
+  claim if succeeds and not (old failure).steps.is_empty() { not result.failure.steps.is_empty() }
 
   var shrinker = Shrinker { rig, smallest: failure, tries_left: max_tries }
   shrinker.drop_steps()
@@ -25,8 +40,12 @@ pub fn shrink(rig: Bench, take failure: Failure, max_tries: Size) -> Shrunk {
 
 // Drops halves, then quarters and so on, and then single steps until none can go (delta debugging).
 fn Shrinker.drop_steps(edit self) {
+  claim is_shrunk_from(@smallest.steps, old @smallest.steps)
+
   var width = @smallest.steps.size
   while not @ran_out_of_tries {
+    invariant is_shrunk_from(@smallest.steps, old @smallest.steps)
+
     width = max(min(width, @smallest.steps.size).ceil_div(2), 1)
     dropped_any = @drop_groups(width)
     if width == 1 and not dropped_any { return }
@@ -35,9 +54,14 @@ fn Shrinker.drop_steps(edit self) {
 
 // It works backward, so that the steps that remain are the earliest ones that will do.
 fn Shrinker.drop_groups(edit self, width: Int) -> Bool {
+  proved require width >= 1
+  claim is_shrunk_from(@smallest.steps, old @smallest.steps)
+
   size_before = @smallest.steps.size
   var end = size_before
   while end > 0 and not @ran_out_of_tries {
+    invariant is_shrunk_from(@smallest.steps, old @smallest.steps)
+
     start = max(end - width, 0)
     var candidate = copy @smallest.steps
     candidate.remove_range(start, end)
@@ -49,6 +73,8 @@ fn Shrinker.drop_groups(edit self, width: Int) -> Bool {
 }
 
 fn Shrinker.shorten_wait(edit self, index: Size) {
+  claim is_shrunk_from(@smallest.steps, old @smallest.steps)
+
   step = @smallest.steps[index]
   if step is :pause(at, _) and @replace_step(index, :cut(at)) { return }
   original = step.wait() else return
@@ -56,13 +82,24 @@ fn Shrinker.shorten_wait(edit self, index: Size) {
   // A wait that's shorter than a calm run would race with the command on a busier machine.
   shortest = max(shortest_wait, @rig.baseline.slowest).ms()
   var ms: Int = original
-  while ms / 4 >= shortest and @replace_step(index, step.with_wait(ms / 4)) { ms /= 4 }
+  while ms / 4 >= shortest and @replace_step(index, step.with_wait(ms / 4)) {
+    invariant 1 <= ms <= original and (ms == original or ms * 4 <= original)
+    invariant @smallest.steps == with_step(old @smallest.steps, index, step.with_wait(ms))
+
+    ms /= 4
+  }
 
   // The shortest wait that fails may only just do so, and the case has to fail on another day too.
   if ms < original { _ = @replace_step(index, step.with_wait(ms * 2)) }
 }
 
 fn Shrinker.replace_step(edit self, index: Size, step: Step) -> Bool {
+  claim if succeeds and result {
+    @smallest.steps == with_step(old @smallest.steps, index, step)
+  } else {
+    @smallest.steps == old @smallest.steps
+  }
+
   var candidate = copy @smallest.steps
   candidate[index] = step
   @adopt_if_it_fails(candidate)
@@ -70,6 +107,14 @@ fn Shrinker.replace_step(edit self, index: Size, step: Step) -> Bool {
 
 // A candidate has to fail twice in a row, or shrinking would drift toward cases that seldom fail.
 fn Shrinker.adopt_if_it_fails(edit self, candidate: [Step]) -> Bool {
+  claim @smallest.steps == if succeeds and result { candidate } else { old @smallest.steps[..] }
+  claim if succeeds and result {
+    Bench.attempt.calls.size == 2
+      and every Bench.attempt(_, tried) returned outcome {
+        tried == candidate and outcome is not none
+      }
+  }
+
   if @tries_left == 0 {
     @ran_out_of_tries = true
     return false
@@ -79,4 +124,39 @@ fn Shrinker.adopt_if_it_fails(edit self, candidate: [Step]) -> Bool {
   if @rig.attempt(candidate) is none { return false }
   @smallest = @rig.attempt(candidate) else return false
   true
+}
+
+// Whether `case` can be made from `first` by dropping steps, shortening waits and turning pauses
+// into cuts. Order doesn't matter in a schedule, so that's a matter of counts.
+pub spec fn is_no_larger(case: [Step], first: [Step]) -> Bool {
+  every part: Step {
+    case.count(step => includes(step, part)) <= first.count(step => includes(step, part))
+  }
+}
+
+// Whether a step does all that `part` does: the same thing, at the same place, for at least as
+// long.
+pub spec fn includes(step: Step, part: Step) -> Bool {
+  match part {
+    :cut(at) => step is :cut(place) | :pause(place, _) and place == at
+    :pause(at, ms) => step is :pause(place, wait) and place == at and wait >= ms
+    :stall(at, ms) => step is :stall(place, wait) and place == at and wait >= ms
+    :clog(room, ms) => step is :clog(space, wait) and space == room and wait >= ms
+    :hang_up(at) => step is :hang_up(place) and place == at
+  }
+}
+
+pub spec fn total_wait(steps: [Step]) -> Int {
+  steps.sum(step => if step is :pause(_, ms) | :stall(_, ms) | :clog(_, ms) { Int(ms) } else { 0 })
+}
+
+spec fn is_shrunk_from(case: [Step], first: [Step]) -> Bool {
+  is_no_larger(case, first)
+    and case.size <= first.size
+    and total_wait(case) <= total_wait(first)
+    and (first.is_empty() or not case.is_empty())
+}
+
+spec fn with_step(steps: [Step], index: Int, step: Step) -> [Step] {
+  if 0 <= index < steps.size { steps[..index] + [step] + steps[index + 1..] } else { steps }
 }

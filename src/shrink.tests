@@ -1,5 +1,7 @@
-import ./fakes { Fragile, bench_for }
-import ./subject { Subject }
+import ./calm
+import ./fakes { Fragile, Scripted, bench_for, run_of }
+import ./subject { Limits, Subject }
+import ./verdict { Run }
 
 fn shrunk(steps: [Step], needed: List<Step>, max_tries: Size = 10_000) -> Shrunk {
   rig = bench_for("right")
@@ -34,4 +36,24 @@ test "a wait is shortened, but keeps a margin over the shortest that failed" {
 test "when the tries run out, the smallest case so far is kept" {
   found = shrunk(cuts(64), [:cut(0)], max_tries: 2)
   expect found.failure.steps == cuts(16) and found.ran_out_of_tries
+}
+
+test "a wait isn't shrunk below the length of a calm run" {
+  calm_run = Run { ..run_of("right"), elapsed: 150ms }
+  rig = with Subject = Scripted { runs: [calm_run] } {
+    Bench.new(calm.record(2, Limits { time: 1s, output_bytes: 100 }), none)
+  }
+
+  with Subject = Fragile { needed: [:clog(0, 1)] } {
+    failure = rig.attempt([:clog(0, 3200)]) else panic("the schedule fails")
+    expect shrink(rig, failure, 100).failure.steps == [:clog(0, 400)]
+  }
+}
+
+test "a smaller schedule that only fails once isn't kept" {
+  rig = bench_for("a")
+  with Subject = Scripted { runs: ["x", "x", "a"].map(output => run_of(output)) } {
+    failure = rig.attempt(cuts(2)) else panic("the first run fails")
+    expect shrink(rig, failure, 100).failure.steps == cuts(2)
+  }
 }
