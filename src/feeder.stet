@@ -17,19 +17,36 @@ pub type Feeder {
   waits_for_reads: Bool = true,
   is_closed: Bool = false,
 }
+  // No stop is ever skipped.
+  claim every stop in @stops { stop.at >= @sent }
+  claim every later in 0..@stops.size {
+    every sooner in later..@stops.size { @stops[sooner].at <= @stops[later].at }
+  }
+
+  claim @sent <= @piece_end
 
 pub fn Feeder.open(steps: [Step]) -> Feeder {
+  claim if succeeds { is_permutation(result.stops, schedule.input_stops(steps)) }
+  claim if succeeds {
+    result.sent == 0 and result.waits_for_reads and not result.is_closed
+  }
+
   stops = schedule.input_stops(steps).sorted_by(stop => -stop.at)
   Feeder { pipe: pipes.open(), busy_until: Clock.monotonic(), stops }
 }
 
 // Does all that's due without waiting.
 pub fn Feeder.advance(edit self, sample: [u8], now: MonotonicTime, is_overdue: Bool = false) {
+  claim @waits_for_reads == old @waits_for_reads
+
   while not @is_closed and now >= @busy_until and @step(sample, now, is_overdue) {}
 }
 
 // Writes, passes a stop or ends the input. Returns false if it has to wait for the command.
 fn Feeder.step(edit self, sample: [u8], now: MonotonicTime, is_overdue: Bool) -> Bool {
+  // Nothing happens during a pause.
+  proved require now >= @busy_until and not @is_closed
+
   // What goes into the pipe carries on from what went before, and `sent` counts just that.
   claim Pipe.write.calls.size <= 1
   claim if Pipe.write never called { @sent == old @sent }
@@ -40,8 +57,36 @@ fn Feeder.step(edit self, sample: [u8], now: MonotonicTime, is_overdue: Bool) ->
   // A write ends at one of the schedule's stops or at the end of a piece, which is a calm place.
   claim @piece_end == old @piece_end or pieces.is_calm_split(sample, @piece_end)
   claim every Pipe.write(_, bytes) returned count {
-    if count == bytes.size { @sent == @piece_end or @sent == @stops.last()?.at }
+    if count > 0 {
+      old @sent + bytes.size == min(@piece_end, @stops.last()?.at else @piece_end)
+    }
   }
+
+  // The harms, whether or not it all goes in: a write runs past a cut, or ends where a filter may
+  // break although the schedule has no step there.
+  claim before Pipe.write(_, bytes) {
+    end = old @sent + bytes.size
+    bytes.size > 0
+      and (every stop in old @stops { end <= stop.at })
+      and (end == (old @stops).last()?.at
+        or end == old @piece_end
+        or pieces.is_calm_split(sample, end))
+  }
+
+  // A stop is only passed once the command has read all before it, and then its pause begins.
+  claim if @stops != old @stops {
+    (old @stops).last() is some(stop)
+      and old @stops == @stops + [stop]
+      and stop.at == @sent
+      and @busy_until == now + stop.pause
+      and Pipe.write never called
+      and (Pipe.has_unread_bytes returned false or not @waits_for_reads)
+  }
+
+  claim @waits_for_reads == old @waits_for_reads
+
+  // It only waits if the command has something to read.
+  claim if succeeds and not result { Pipe.has_unread_bytes returned true or Pipe.write returned 0 }
 
   // Unless the command is overdue, the sample alone decides the pieces, whatever the schedule is.
   claim if not is_overdue and @piece_end != old @piece_end {
@@ -54,7 +99,11 @@ fn Feeder.step(edit self, sample: [u8], now: MonotonicTime, is_overdue: Bool) ->
   }
 
   // The input doesn't end early.
-  claim if Net.close called { @sent == sample.size }
+  claim if Net.close called {
+    @sent == sample.size and every stop in @stops { stop.at > @sent }
+  }
+
+  claim @is_closed == Net.close called
 
   if @stops.last() is some(stop) and stop.at == @sent {
     if @waits_for_reads and @pipe.has_unread_bytes() { return false }

@@ -35,6 +35,9 @@ pub fn Pipe.read(self, edit into: List<u8>, max_bytes: Int) -> Int? {
 // reading end it holds too, so the command can't make this fail.
 pub fn Pipe.write(self, bytes: [u8]) -> Int {
   claim if succeeds { 0 <= result <= bytes.size }
+  claim Net.write_some.calls.size == 1
+  claim before Net.write_some(end, offered) { end.id() == @write_end.id() and offered == bytes }
+  claim if succeeds { Net.write_some returned :sent(result) }
 
   :sent(count) = Net.write_some(@write_end, bytes)
     else fail CannotTest { reason: "a write to the command's pipe failed" }
@@ -42,4 +45,9 @@ pub fn Pipe.write(self, bytes: [u8]) -> Int {
   count
 }
 
-pub fn Pipe.has_unread_bytes(self) -> Bool { Net.peek(@read_end) is :has_input }
+pub fn Pipe.has_unread_bytes(self) -> Bool {
+  claim before Net.peek(end) { end.id() == @read_end.id() }
+  claim Net.peek.calls.size == 1 and result == Net.peek returned :has_input
+
+  Net.peek(@read_end) is :has_input
+}

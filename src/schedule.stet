@@ -40,6 +40,16 @@ pub fn Step.with_wait(self, ms: Millis) -> Step {
 pub data Stop { at: Size, pause: Duration = 0s }
 
 pub fn input_stops(steps: [Step]) -> List<Stop> {
+  claim every step in steps {
+    match step {
+      :cut(at) => result.has(Stop { at })
+      :pause(at, ms) => result.has(Stop { at, pause: Duration.from_ms(ms) })
+      else => true
+    }
+  }
+
+  claim result.size == steps.count(step => step is :cut(_) | :pause(_, _))
+
   steps.filter_map(step => match step {
     :cut(at) => Stop { at }
     :pause(at, ms) => Stop { at, pause: Duration.from_ms(ms) }
