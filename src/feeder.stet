@@ -19,10 +19,7 @@ pub type Feeder {
 }
   // No stop is ever skipped.
   claim every stop in @stops { stop.at >= @sent }
-  claim every later in 0..@stops.size {
-    every sooner in later..@stops.size { @stops[sooner].at <= @stops[later].at }
-  }
-
+  claim schedule.is_in_order(@stops)
   claim @sent <= @piece_end
 
 pub fn Feeder.open(steps: [Step]) -> Feeder {

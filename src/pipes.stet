@@ -24,7 +24,21 @@ pub fn open() -> Pipe {
 
 // Appends up to `max_bytes` of what has arrived, and returns the count, or none at the pipe's end.
 pub fn Pipe.read(self, edit into: List<u8>, max_bytes: Int) -> Int? {
-  match Net.read_some(@read_end, edit into, max_bytes) {
+  claim Net.read_some.calls.size == 1
+  claim before Net.read_some(end, buffer, _) { end.id() == @read_end.id() and buffer == old into }
+  claim every Net.read_some(_, buffer, _) returned _ { buffer == into }
+  claim into.starts_with(old into)
+  claim if succeeds { (result is none) == Net.read_some returned :closed }
+  claim if succeeds and result is some(count) {
+    0 <= count <= max(max_bytes, 0) and into.size == old into.size + count
+  } else {
+    into == old into
+  }
+
+  size_before = into.size
+  outcome = Net.read_some(@read_end, edit into, max_bytes)
+  if outcome is not :ok(_) and into.size != size_before { panic("a read counts all that it adds") }
+  match outcome {
     :ok(count) => count
     :closed => none
     :broken => fail CannotTest { reason: "a read from the command's pipe failed" }

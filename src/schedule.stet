@@ -39,6 +39,13 @@ pub fn Step.with_wait(self, ms: Millis) -> Step {
 // A place in a stream where the tester waits.
 pub data Stop { at: Size, pause: Duration = 0s }
 
+// Whether the stops are in the order in which they're kept, with the next one last.
+pub spec fn is_in_order(stops: [Stop]) -> Bool {
+  every later in 0..stops.size {
+    every sooner in later..stops.size { stops[sooner].at <= stops[later].at }
+  }
+}
+
 pub fn input_stops(steps: [Step]) -> List<Stop> {
   claim every step in steps {
     match step {
@@ -58,6 +65,16 @@ pub fn input_stops(steps: [Step]) -> List<Stop> {
 }
 
 pub fn output_stops(steps: [Step]) -> List<Stop> {
+  claim every step in steps {
+    match step {
+      :stall(at, ms) => result.has(Stop { at, pause: Duration.from_ms(ms) })
+      :clog(_, ms) => result.has(Stop { at: 0, pause: Duration.from_ms(ms) })
+      else => true
+    }
+  }
+
+  claim result.size == steps.count(step => step is :stall(_, _) | :clog(_, _))
+
   steps.filter_map(step => match step {
     :stall(at, ms) => Stop { at, pause: Duration.from_ms(ms) }
     :clog(_, ms) => Stop { at: 0, pause: Duration.from_ms(ms) }
@@ -71,5 +88,10 @@ pub fn clog_room(steps: [Step]) -> Size? {
 }
 
 pub fn hang_up_at(steps: [Step]) -> Size? {
+  claim if result is some(at) { steps.has(:hang_up(at)) }
+  claim every step in steps {
+    if step is :hang_up(at) { result is some(first) and first <= at }
+  }
+
   steps.filter_map(step => if step is :hang_up(at) { at } else { none }).min()
 }
