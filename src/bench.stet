@@ -38,6 +38,15 @@ pub fn Bench.attempt(self, steps: [Step]) -> Failure? {
     failure.steps == steps and subject.run returned failure.run
   }
 
+  // The harm: a wrong or partial answer is let off, although no hang-up was due at its end.
+  claim if succeeds and result is none {
+    every subject.run(_, _) returned run {
+      steps.has(:hang_up(run.output.size))
+        or (run.output == @baseline.answer.output
+          and run.ending == :exited(@baseline.answer.exit_code))
+    }
+  }
+
   run = subject.run(steps, @limits)
   fault = try verdict.judge(@baseline.answer, run)
   Failure { steps: copy steps, run, fault }

@@ -22,6 +22,11 @@ pub fn Process.new(program: Setting, arguments: [Text], sample: [u8]) -> Process
 
 pub Process is Subject {
   fn run(self, steps: [Step], limits: Limits) -> Subject.run {
+    // However a run ends, what it left behind is killed.
+    claim after Process.run_once(_) returned _ { kill_leftovers called }
+    claim after Process.run_once(_) failed _ { kill_leftovers called }
+    claim if result is :finished(_) { kill_leftovers returned _ }
+
     outcome: Subject.run = (:finished(@run_once(steps, limits))) catch e { :failed(e.reason) }
     kill_leftovers() catch e { return :failed("can't stop the command's processes: {e}") }
     outcome
@@ -33,6 +38,32 @@ type Streams { input: Feeder, output: OutputReader, errors: ErrorReader }
 fn Process.run_once(self, steps: [Step], limits: Limits) -> Run {
   // A blocking read or write is how a tester would deadlock.
   claim Net.read never called and Net.write never called
+  claim before exec.wait_for_end(_) { last Exec.has_ended returned true }
+
+  // The pipes are set up by this schedule, and only the sample and the filler go into them.
+  claim before Feeder.open(given) { given == steps }
+  claim before OutputReader.open(given) { given == steps }
+  claim before Feeder.advance(_, sample) { sample == @sample }
+  claim never uses Net.write except [Feeder.advance, OutputReader.open]
+
+  // The record has the command's own ending, and a hang-up only if the schedule has it.
+  claim if succeeds {
+    match result.ending {
+      :exited(code) => exec.wait_for_end returned :exited(code)
+      :killed(signal) => exec.wait_for_end returned :killed(signal)
+      :overflowed => result.output.size > limits.output_bytes
+      :hung => true
+    }
+  }
+
+  claim if succeeds and result.reader_left { steps.has(:hang_up(result.output.size)) }
+
+  // Its output is all that the reader took, until the output ended or the reader left.
+  claim if succeeds {
+    any Streams.serve(served) returned _ {
+      result.output == served.output.received and result.reader_left == served.output.has_left()
+    }
+  }
 
   var streams = Streams {
     input: Feeder.open(steps),
@@ -79,6 +110,13 @@ fn Process.start(self, streams: Streams) -> exec.Child {
 
 // Serves the pipes until the command has exited and its output has ended, or it has to be stopped.
 fn Streams.serve(edit self, child: exec.Child, sample: [u8], limits: Limits) -> Ending {
+  // A run is only over once the command has exited and its output has ended.
+  claim if succeeds and result is :exited(_) | :killed(_) { @output.is_finished() }
+
+  // The reader is told if the command has exited, so that it doesn't leave one that has.
+  claim before OutputReader.advance(_, _, has_exited) { last Exec.has_ended returned has_exited }
+  claim @output.hang_up_at is none or @output.hang_up_at == old @output.hang_up_at
+
   while tasks.yield_now() {
     now = Clock.monotonic()
     has_exited = Exec.has_ended(child)

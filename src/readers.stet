@@ -11,7 +11,7 @@ pub type OutputReader {
   pub readonly busy_until: MonotonicTime,  // when its last stall ends, or when it hung up
   state: ReaderState = :reading,
   stops: List<Stop>,  // those still to come, with the next one last
-  hang_up_at: Size?,
+  pub readonly hang_up_at: Size?,
   filler: Int = 0,  // how many of the tester's own bytes are still ahead of the command's
 }
   // The record doesn't begin until all of the filler is out of the pipe.

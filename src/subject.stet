@@ -8,6 +8,10 @@ pub data Limits { time: Duration, output_bytes: Size }
 pub port Subject {
   // Runs the command once on the sample.
   run(steps: [Step], limits: Limits) within forever -> finished(Run) | failed(Text)
+    // The reader only leaves where the schedule says, so a calm run is always on an open pipe.
+    claim if result is :finished(record) and record.reader_left {
+      steps.has(:hang_up(record.output.size))
+    }
 }
 
 // The reason that there's no verdict. It's never the fault of a schedule.
