@@ -35,8 +35,17 @@ pub fn Feeder.open(steps: [Step]) -> Feeder {
 // Does all that's due without waiting.
 pub fn Feeder.advance(edit self, sample: [u8], now: MonotonicTime, is_overdue: Bool = false) {
   claim @waits_for_reads == old @waits_for_reads
+  claim if @has_moved_on_from(old self) {
+    @busy_until >= now
+  } else {
+    @busy_until == old @busy_until
+  }
 
   while not @is_closed and now >= @busy_until and @step(sample, now, is_overdue) {}
+}
+
+spec fn Feeder.has_moved_on_from(self, earlier: Feeder) -> Bool {
+  @sent > earlier.sent or @stops.size < earlier.stops.size
 }
 
 // Writes, passes a stop or ends the input. Returns false if it has to wait for the command.
@@ -81,6 +90,10 @@ fn Feeder.step(edit self, sample: [u8], now: MonotonicTime, is_overdue: Bool) ->
   }
 
   claim @waits_for_reads == old @waits_for_reads
+
+  // Input restarts the time limit, and apart from a stop, nothing else here does.
+  claim @busy_until == old @busy_until or @sent > old @sent or @stops != old @stops
+  claim if @sent > old @sent { @busy_until == now }
 
   // It only waits if the command has something to read.
   claim if succeeds and not result { Pipe.has_unread_bytes returned true or Pipe.write returned 0 }
@@ -134,6 +147,16 @@ fn Feeder.next_split(self, sample: [u8], is_overdue: Bool) -> Size? {
 // a run is called hung, the schedule's cuts are given up, and the pipe is topped up with whole
 // lines. Returns false if neither gives the command another chance.
 pub fn Feeder.offer_more(edit self, sample: [u8], now: MonotonicTime) -> Bool {
+  proved require now > @busy_until  // Otherwise it would cut a pause short.
+
+  // Apart from the first, each chance uses up some input or a stop, so they run out.
+  claim if succeeds {
+    result == ((old @waits_for_reads and not old @is_closed) or @has_moved_on_from(old self))
+  }
+
+  claim if succeeds and result { not @waits_for_reads }
+  claim if succeeds and not result { @busy_until == old @busy_until }
+
   if @is_closed { return false }
   if @waits_for_reads { @busy_until = now }
   @waits_for_reads = false

@@ -117,6 +117,19 @@ fn Streams.serve(edit self, child: exec.Child, sample: [u8], limits: Limits) -> 
   claim before OutputReader.advance(_, _, has_exited) { last Exec.has_ended returned has_exited }
   claim @output.hang_up_at is none or @output.hang_up_at == old @output.hang_up_at
 
+  // It has only hung if the time limit has passed since the last input, pause or stall, and the
+  // command can't be offered more.
+  claim if succeeds and result is :hung {
+    any Clock.monotonic() returned now {
+      now - @input.busy_until >= limits.time and now - @output.busy_until >= limits.time
+    }
+  }
+
+  claim if succeeds and result is :hung { last Feeder.offer_more returned false }
+
+  // Until then, the schedule's cuts hold.
+  claim before Feeder.offer_more(feeder, _, now) { now - feeder.busy_until >= limits.time }
+
   while tasks.yield_now() {
     now = Clock.monotonic()
     has_exited = Exec.has_ended(child)

@@ -132,6 +132,16 @@ pub fn OutputReader.advance(edit self, now: MonotonicTime, command_has_exited: B
           and (command_has_exited or if old @hang_up_at is some(at) { end <= at })))
   }
 
+  // A stall or the hang-up restarts the time limit, and output doesn't.
+  claim if @stops != old @stops {
+    (old @stops).last() is some(stop)
+      and old @stops == @stops + [stop]
+      and stop.at == @received.size
+      and @busy_until == now + stop.pause
+  } else {
+    @busy_until == if Net.close called { now } else { old @busy_until }
+  }
+
   claim @hang_up_at == old @hang_up_at or (command_has_exited and @hang_up_at is none)
 
   if not @wants_input(now) { return }

@@ -37,7 +37,7 @@ pub fn Step.with_wait(self, ms: Millis) -> Step {
 }
 
 // A place in a stream where the tester waits.
-pub data Stop { at: Size, pause: Duration = 0s }
+pub data Stop { at: Size, pause: Duration = 0s } where pause >= 0s
 
 // Whether the stops are in the order in which they're kept, with the next one last.
 pub spec fn is_in_order(stops: [Stop]) -> Bool {

@@ -3,7 +3,7 @@ import ./schedule { Step }
 import ./verdict { Run }
 
 // A run has hung once the command has gone for `time` without taking input or finishing.
-pub data Limits { time: Duration, output_bytes: Size }
+pub data Limits { time: Duration, output_bytes: Size } where time > 0s
 
 pub port Subject {
   // Runs the command once on the sample.

@@ -1,0 +1,99 @@
+// These run scripted commands on fake pipes, in simulated time.
+import exec { FakeExec, FakeStreams, Script, ScriptStep, Scripts }
+
+with Exec, Scripts = FakeExec.new(), Net = FakeStreams.new()
+
+fn run_script(script: List<ScriptStep>, steps: [Step] = [], sample: Str = "a\nb\n") -> Run {
+  Exec.register("filter", Script { steps: script })
+  Process.new("filter", [], sample).run_once(steps, Limits { time: 1s, output_bytes: 100 })
+}
+
+// A scripted command takes its input at once. This makes each write look unread for a while.
+type SlowReader { delay: Duration, unread_until: MonotonicTime }
+
+SlowReader is Net {
+  forward listen,
+    listen_as,
+    accept,
+    connect,
+    connect_public,
+    read,
+    write,
+    write_pieces,
+    write_counted,
+    read_some,
+    wait_for_any,
+    wait_for_close,
+    bytes_written,
+    unacked_bytes,
+    peer_key,
+    cancel_on_close,
+    shutdown,
+    cancel_holder,
+    close,
+    reset_on_close,
+    is_open,
+    keep_open,
+    attach_to_task
+
+  fn write_some(edit self, c: net.Conn, bytes: [u8]) -> Net.write_some {
+    @unread_until = Clock.monotonic() + @delay
+    Net.write_some(c, bytes)
+  }
+
+  fn peek(self, _c: net.Conn) -> Net.peek {
+    if Clock.monotonic() < @unread_until { :has_input } else { :quiet }
+  }
+}
+
+fn run_slow_reader(script: List<ScriptStep>, steps: [Step], delay: Duration) -> Run {
+  with Net = SlowReader { delay, unread_until: Clock.monotonic() } { run_script(script, steps) }
+}
+
+// The loop looks every 2 ms, so it may notice things that much later.
+fn Run.took(self, time: Duration) -> Bool { time <= @elapsed <= time + 10ms }
+
+test "a command has just the time limit to finish" {
+  in_time = run_script([:read_to_end, :sleep(990ms), :stdout("done")])
+  expect in_time.ending == :exited(0) and in_time.output == "done"
+
+  late = run_script([:read_to_end, :sleep(1010ms), :stdout("done")])
+  expect late.ending == :hung and late.took(1s)
+}
+
+test "printing doesn't put off a hang" {
+  printing: ScriptStep = each(:stdout("."), :stderr("."))
+  run = run_script(List.filled(20, printing).flat_map(step => [step, :sleep(300ms)]))
+  expect run.ending == :hung and run.took(1s)
+}
+
+test "each fragment that's read restarts the time limit" {
+  run = run_slow_reader([:read_to_end], [:cut(1), :cut(2), :cut(3)], 900ms)
+  expect run.ending == :exited(0) and run.took(2700ms)
+}
+
+test "the tester's own waits don't count, and a hang after one is still noticed" {
+  step: Step = each(:pause(2, 3000), :pause(4, 3000), :stall(1, 3000), :clog(4096, 3000))
+  expect run_script([:stdout("ab"), :read_to_end], [step]).ending == :exited(0)
+
+  stuck = run_script([:stdout("ab"), :read_to_end, :sleep(1h)], [step])
+  expect stuck.ending == :hung and stuck.took(4s)
+}
+
+test "a command that leaves a fragment unread gets the time limit once more" {
+  steps: List<Step> = [:cut(1), :cut(2), :cut(3)]
+  expect run_slow_reader([:read_to_end, :sleep(990ms)], steps, 1h).ending == :exited(0)
+
+  stuck = run_slow_reader([:sleep(1h)], steps, 1h)
+  expect stuck.ending == :hung and stuck.took(2s)
+}
+
+test "a command that never reads a large sample has hung" {
+  stuck = run_script([:sleep(1h)], sample: "line\n".repeat(50_000))
+  expect stuck.ending == :hung and stuck.took(2s)
+}
+
+test "a command is stopped once it has printed more than the limit" {
+  expect run_script([:stdout("x".repeat(100))]).ending == :exited(0)
+  expect run_script([:stdout("x".repeat(101)), :sleep(1h)]).ending == :overflowed
+}
