@@ -8,6 +8,7 @@ import ./readers { ErrorReader, OutputReader }
 import ./schedule { Step }
 import ./subject { CannotTest, Limits, Subject }
 import ./verdict { Ending, Run }
+import ./watchdog { Watchdog }
 
 pub type Process { command: Command, name: Text, sample: [u8] }
 
@@ -130,6 +131,13 @@ fn Streams.serve(edit self, child: exec.Child, sample: [u8], limits: Limits) -> 
   // Until then, the schedule's cuts hold.
   claim before Feeder.offer_more(feeder, _, now) { now - feeder.busy_until >= limits.time }
 
+  // Once the time is up, it only goes on waiting if the command was given another chance.
+  claim before Streams.wait_for_output(_) {
+    (last Watchdog.look returned idle and idle < limits.time)
+      or last Feeder.offer_more returned true
+  }
+
+  var timer = Watchdog { last_look: Clock.monotonic() }
   while tasks.yield_now() {
     now = Clock.monotonic()
     has_exited = Exec.has_ended(child)
@@ -142,7 +150,7 @@ fn Streams.serve(edit self, child: exec.Child, sample: [u8], limits: Limits) -> 
 
     // The tester's own delays don't count against the command. Output doesn't count as progress, or
     // a command that prints forever would never be stopped.
-    idle = now - max(@input.busy_until, @output.busy_until)
+    idle = timer.look(now, max(@input.busy_until, @output.busy_until))
     if idle >= limits.time and not @input.offer_more(sample, now) { return :hung }
 
     // Nothing announces that a pipe has been emptied, so the loop looks again soon after a write,

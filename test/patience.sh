@@ -12,3 +12,21 @@ expect_exit 0 -i one-byte --mixtures 0 --timeout 1s --pause 1200ms cat
 
 # It spends longer than the time limit on all of the fragments, but not on any one.
 expect_exit 0 -i sample --mixtures 0 --timeout 1s --pause 1ms "$python" -S "$filters" is_slow_on_each_read
+
+# The tester is suspended for longer than the time limit, as by Ctrl-Z, in the first awkward run.
+# Meanwhile the command finishes, or waits for room in its output pipe.
+cat > suspends.sh << 'END'
+cat > /dev/null
+echo >> runs
+if [ "$(wc -l < runs)" = 3 ]; then
+  kill -STOP "$2"
+  (sleep 2.5; kill -CONT "$2") > /dev/null 2>&1 &
+fi
+seq "$1"
+END
+write_case sample '{"cut":4}'
+for count in 3 60000; do
+  rm -f runs
+  sh -c 'exec "$@" $$' sh "$PROGRAM" -i sample --runs 2 --timeout 2s --replay case \
+    sh suspends.sh "$count" > out 2> err || fail "the tester's suspension was blamed on the command"
+done

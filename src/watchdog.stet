@@ -1,0 +1,29 @@
+// Counts how long a command has been idle, which is what the time limit applies to.
+
+// The tester looks at a run every few milliseconds. After a longer gap it was held up itself, as by
+// Ctrl-Z, and the command may have been waiting for it. So a gap counts for no more than this.
+const longest_gap = 100ms
+
+pub data Watchdog { last_look: MonotonicTime, idle: Duration = 0s }
+
+// Returns the idle time, which is negative until `busy_until`.
+pub fn Watchdog.look(edit self, now: MonotonicTime, busy_until: MonotonicTime) -> Duration {
+  claim result == @idle and @last_look == now
+
+  // While the tester keeps up, it's the time since the command was last busy, and it's never more.
+  claim result <= now - busy_until
+  claim if old @idle == old @last_look - busy_until or busy_until >= old @last_look {
+    now - old @last_look > 100ms or result == now - busy_until
+  }
+
+  // The harms: one long gap makes a hang, or long gaps keep a hang from ever being noticed.
+  claim result <= max(old @idle, 0s) + 100ms
+  claim if 0s <= old @idle <= old @last_look - busy_until and busy_until < old @last_look {
+    result >= old @idle + min(now - old @last_look, 100ms)
+  }
+
+  idle_before = if busy_until >= @last_look { 0s } else { @idle }
+  @idle = min(idle_before + min(now - @last_look, longest_gap), now - busy_until)
+  @last_look = now
+  @idle
+}
