@@ -52,6 +52,30 @@ def hangs_on_half_a_line_ending():
         os.write(1, chunk)
 
 
+def floods_on_half_a_line_ending():
+    for chunk in chunks():
+        os.write(1, chunk)
+        while chunk.endswith(b"\r"):
+            os.write(1, b"y" * 4096)
+
+
+# It logs the processes that it starts, and any from an earlier run that it finds still there.
+def hangs_with_helpers_on_half_a_line_ending():
+    with open("started", "a+") as started, open("survivors", "a") as survivors:
+        started.seek(0)
+        survivors.writelines(pid for pid in started if os.path.exists(f"/proc/{int(pid)}"))
+
+    for chunk in chunks():
+        if chunk.endswith(b"\r"):
+            signal.signal(signal.SIGTERM, signal.SIG_IGN)
+            if os.fork() == 0 and os.fork() == 0:
+                os.setsid()
+            with open("started", "a") as started:
+                print(os.getpid(), file=started)
+            time.sleep(100)
+        os.write(1, chunk)
+
+
 def loses_a_byte_if_cut_and_clogged():
     pieces = list(chunks())
     is_full = not select.select([], [1], [], 0)[1]
@@ -110,6 +134,14 @@ def logs_its_reads():
     with open("reads", "a") as log:
         print(*map(len, pieces), file=log)
     os.write(1, b"".join(pieces))
+
+
+def floods_errors_on_half_a_line_ending():
+    for chunk in chunks():
+        if chunk.endswith(b"\r"):
+            sys.stderr.write("warning\n" * 500_000)
+            open("flooded", "w").close()
+        os.write(1, chunk)
 
 
 def is_slow_on_each_read():
