@@ -45,6 +45,13 @@ def takes_silence_for_the_end():
         os.write(1, chunk)
 
 
+def takes_a_pause_for_the_end():
+    while chunk := os.read(0, 1 << 16):
+        os.write(1, chunk)
+        if not select.select([0], [], [], 0.5)[0]:
+            break
+
+
 def hangs_on_half_a_line_ending():
     for chunk in chunks():
         if chunk.endswith(b"\r"):
@@ -126,6 +133,13 @@ def gives_up_on_a_slow_reader():
     data = read_all()
     while data and select.select([], [1], [], 0.5)[1]:
         data = data[os.write(1, data[:4096]):]
+
+
+def gives_up_on_a_reader_that_slows_down():
+    data = read_all()
+    written = 0
+    while written < len(data) and select.select([], [1], [], 0.5 if written > 100_000 else None)[1]:
+        written += os.write(1, data[written:written + 4096])
 
 
 # The rest are unusual, but sound.

@@ -37,6 +37,29 @@ expect_gone() {
   done
 }
 
+# Checks that the tester fails a filter from filters.py, and saves steps that match a pattern. Then
+# the line that it prints has to show the same fault and case, and cat has to pass that case. The
+# first report is left in the file report.
+# Usage: expect_replay STEPS FILTER SAMPLE [OPTION...]
+expect_replay() {
+  steps=$1 filter=$2 input=$3
+  shift 3
+  expect_exit 1 -i "$input" --save saved.json "$@" "$python" -S "$filters" "$filter"
+  grep -qE "\"steps\":\[$steps\]" saved.json || fail "$filter: expected $steps in $(cat saved.json)"
+  cp out report
+
+  pipetest() { expect_exit 1 "$@"; }
+  eval "$(tail -n 1 out)"
+  expect_text out 'FAIL  the saved case'
+  [ "$(verdict_and_case out)" = "$(verdict_and_case report)" ] || fail "$filter: expected a replay of $(cat report)"
+
+  expect_exit 0 -i "$input" --replay saved.json cat
+}
+
+verdict_and_case() {
+  sed -n '/^FAIL:/p; /^The case has/,/^It failed again/ { /^  /p }' "$1"
+}
+
 # Saves some steps for a sample in the file case.
 write_case() {
   printf '{"sample_sha256":"%s","steps":[%s]}' "$(sha256sum < "$1" | cut -d ' ' -f 1)" "$2" > case

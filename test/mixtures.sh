@@ -1,8 +1,9 @@
 #!/bin/sh
-# This fault needs a cut and a full pipe at once, so only a random mixture finds it.
+# This fault needs a cut and a full pipe at once, so only a random mixture finds it. Its case
+# is saved and replayed with both.
 set -eu
 . "$(dirname "$0")/helpers.sh"
 
-expect_exit 1 -i sample --mixtures 40 "$python" -S "$filters" loses_a_byte_if_cut_and_clogged
-expect_text out 'FAIL  random mixture'
-expect_text out 'The case has 2 steps'
+expect_replay '\{"cut":[0-9]+\},\{"clog":\[0,[0-9]+\]\}' loses_a_byte_if_cut_and_clogged sample --mixtures 40
+expect_text report 'FAIL  random mixture'
+expect_text report 'The case has 2 steps'

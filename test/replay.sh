@@ -22,3 +22,8 @@ expect_exit 3 -i sample --save unused.json sh -c 'echo $$'
 # A case that can't be saved is still shown.
 expect_exit 2 -i sample --save no/such/folder "$python" -S "$filters" converts_each_read
 expect_text out 'cut the input after 14 bytes'
+
+# A full pipe and a hang-up are replayed too. Waits are in replay_waits.sh, and two steps at once in
+# mixtures.sh.
+expect_replay '\{"clog":\[0,[0-9]+\]\}' drops_what_does_not_fit sample --pause 500ms
+expect_replay '\{"hang_up":0\}' retries_a_broken_pipe sample --timeout 1s
