@@ -16,6 +16,7 @@ import ./search
 import ./subject { CannotTest, Limits, Subject }
 
 const calm_timeout = 30s
+const usual_max_output = 256
 
 // Feeds a filter in awkward fragments, stalls its output and hangs up early.
 data Options {
@@ -30,9 +31,9 @@ data Options {
   // how long the command may go without reading or finishing (by default 30s in a calm run, and 2s
   // more than ten calm runs take in an awkward one)
   timeout: Timeout?,
-  max_output: Mebibytes = 256,  // how much a calm run may print, in MiB
-  command: cli.Setting,         // the filter to test
-  arguments: cli.Rest,          // its arguments
+  max_output: Mebibytes = usual_max_output,  // how much a calm run may print, in MiB
+  command: cli.Setting,                      // the filter to test
+  arguments: cli.Rest,                       // its arguments
 } where save is none or replay is none, "--save and --replay can't be used together"
 
 Options is cli.Cli {
@@ -124,6 +125,7 @@ fn Options.replay_line(self, case_file: cli.File) -> Text {
   var line =
     "pipetest --input={shlex.quote(@input.text())} --replay={shlex.quote(case_file.text())}"
   if @timeout is some(limit) { line.add(" --timeout={limit}") }
+  if @max_output != usual_max_output { line.add(" --max-output={@max_output}") }
   line.add(" -- {shlex.quote(@command.text())}")
   for argument in @arguments.texts() { line.add(" {shlex.quote(argument)}") }
   line

@@ -27,3 +27,8 @@ expect_text out 'cut the input after 14 bytes'
 # mixtures.sh.
 expect_replay '\{"clog":\[0,[0-9]+\]\}' drops_what_does_not_fit sample --pause 500ms
 expect_replay '\{"hang_up":0\}' retries_a_broken_pipe sample --timeout 1s
+
+# The line repeats the limits, since a calm run may need them.
+expect_exit 1 -i sample --save big.json --timeout 1500ms --max-output 300 "$python" -S "$filters" converts_each_read
+expect_text out ' --timeout=1.5s --max-output=300 -- '
+eval "$(tail -n 1 out)"
