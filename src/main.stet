@@ -64,6 +64,28 @@ fn print(lines: [Text]) {
 }
 
 fn test_command(options: Options) -> Status {
+  // The verdict is the search's, and the search always has something to try.
+  claim if succeeds {
+    if search.run returned none { result == :passed } else { result == :failed }
+  }
+
+  claim if succeeds { search.run.calls.size == 1 and search.run returned _ }
+  claim before search.run(_, trials, _) {
+    not trials.is_empty()
+      and if options.replay is none {
+        any plan.trials returned planned { planned == trials }
+      } else {
+        any saved.steps_for returned steps {
+          every trial in trials { trial.steps == steps }
+        }
+      }
+  }
+
+  // What's saved is the case that was found.
+  claim before Options.save_case(_, case) {
+    any search.run returned some(finding) { case.steps == finding.failure.steps }
+  }
+
   if options.save is some(file)
       and options.input.path() is some(input)
       and io.is_same_file(file.path(), input) {
@@ -132,6 +154,12 @@ fn Options.replay_line(self, case_file: cli.File) -> Text {
 }
 
 fn main() -> u8 {
+  // Apart from --help, only a PASS exits with 0, and only a FAIL with 1.
+  claim if test_command called {
+    (result == 0) == test_command returned :passed
+      and (result == 1) == test_command returned :failed
+  }
+
   options = cli.read<Options>("pipetest") catch e { return cli.report(e) }
 
   // A signal cancels the run in progress, which then kills the command.

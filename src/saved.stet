@@ -25,6 +25,10 @@ pub fn Case.encode(self) -> Text {
 
 // Returns a saved case's schedule, if it's one for this sample.
 pub fn steps_for(sample: [u8], contents: [u8]) -> List<Step> {
+  claim if succeeds {
+    any json.decode_strict<Case> returned case { result == case.steps }
+  }
+
   case = json.decode_strict<Case>(contents) catch e { fail refusal("isn't valid: {e}") }
   if case.sample_sha256 != checksum(sample) { fail refusal("was saved for a different sample") }
   if case.steps.is_empty() { fail refusal("has no steps") }
