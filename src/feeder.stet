@@ -95,7 +95,8 @@ fn Feeder.step(edit self, sample: [u8], now: MonotonicTime, is_overdue: Bool) ->
   claim @busy_until == old @busy_until or @sent > old @sent or @stops != old @stops
   claim if @sent > old @sent { @busy_until == now }
 
-  // It only waits if the command has something to read.
+  // It only waits if the command has something to read, and otherwise it gets somewhere.
+  claim if succeeds { result == (@has_moved_on_from(old self) or @is_closed) }
   claim if succeeds and not result { Pipe.has_unread_bytes returned true or Pipe.write returned 0 }
 
   // Unless the command is overdue, the sample alone decides the pieces, whatever the schedule is.

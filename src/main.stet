@@ -155,6 +155,7 @@ fn Options.replay_line(self, case_file: cli.File) -> Text {
 
 fn main() -> u8 {
   // Apart from --help, only a PASS exits with 0, and only a FAIL with 1.
+  claim cli.read<Options> failed _ or test_command called
   claim if test_command called {
     (result == 0) == test_command returned :passed
       and (result == 1) == test_command returned :failed

@@ -62,6 +62,13 @@ fn investigate(rig: Bench, failure: Failure, effort: Effort) -> Finding {
       and shrink.is_no_larger(result.failure.steps, failure.steps)
   }
 
+  // The replays that are reported are those of the case that's shown.
+  claim if succeeds {
+    last replay(_, replayed, _) returned count
+      and replayed.steps == result.failure.steps
+      and count == result.failed_replays
+  }
+
   var finding = Finding {
     failure,
     steps_at_first: failure.steps.size,
@@ -86,6 +93,11 @@ fn investigate(rig: Bench, failure: Failure, effort: Effort) -> Finding {
 // Returns how many of the replays fail. There are calm runs in between, since the first ones may
 // have agreed by luck, or because the answer depends on a clock that hadn't moved on yet.
 fn replay(rig: Bench, failure: Failure, replays: RunCount) -> Int {
+  claim before Bench.attempt(_, steps) { steps == failure.steps }
+  claim if succeeds { Bench.attempt.calls.size == replays }
+  claim if succeeds { (result == 0) == Bench.attempt never returned some(_) }
+  claim if succeeds { (result == replays) == Bench.attempt never returned none }
+
   var failed_replays = 0
   for _ in 0..replays {
     if rig.attempt(failure.steps) is not none { failed_replays += 1 }
