@@ -132,6 +132,11 @@ pub fn OutputReader.advance(edit self, now: MonotonicTime, command_has_exited: B
           and (command_has_exited or if old @hang_up_at is some(at) { end <= at })))
   }
 
+  // Outside a stall, it never just leaves the command waiting.
+  claim if @state == old @state and @state is :reading and now >= old @busy_until {
+    @stops != old @stops or Pipe.read called
+  }
+
   // A stall or the hang-up restarts the time limit, and output doesn't.
   claim if @stops != old @stops {
     (old @stops).last() is some(stop)
