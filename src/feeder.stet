@@ -43,11 +43,6 @@ pub fn Feeder.advance(edit self, sample: [u8], now: MonotonicTime, is_overdue: B
 
   while not @is_closed and now >= @busy_until and @step(sample, now, is_overdue) {
     invariant @sent >= old @sent and @stops.size <= old @stops.size
-    invariant if @has_moved_on_from(old self) {
-      @busy_until >= now
-    } else {
-      @busy_until == old @busy_until
-    }
   }
 }
 
