@@ -1,6 +1,11 @@
 # Notes
 
 ## Open questions about the spec
+- **Has a command hung if it's still reading, but slowly?** The tester can only see whether the input
+  pipe is empty, since Stet has no call for how much is in it. So here input only counts as taken
+  when more can be written. A command that needs longer than the time limit to get through the last
+  fragment and finish, such as a slow shell `read` loop, is called hung, and needs a longer
+  `--timeout`.
 - **What if a command doesn't finish a piece of a large sample within the time limit?** It may only
   be slow, so here it's offered more, in smaller pieces than README.md gives, which moves the later
   splits. Rule 7 still holds, so that only works with lines of up to 4,096 bytes. With longer ones
@@ -47,5 +52,6 @@
   10 ms or the length of a calm run, and is then doubled as a margin.
 - `--replay` records new calm runs, tries the case up to `--runs` times and doesn't shrink it. It
   refuses a case that was saved for another sample.
+- The replay line that's printed repeats `--timeout` and `--max-output`.
 - `--save` only writes on a FAIL, and replaces any file there but the sample.
 - The sample, the calm answer and a few awkward outputs are held in memory.

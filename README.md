@@ -91,31 +91,63 @@ stops at the first failure. NOTES.md has the finer rules.
 
 ## What's proved
 
+The verdict:
 - On an open pipe, a run passes if and only if it has the calm output and exit code. After the
   reader has left, it passes if and only if what was read was right, and the command exited or died
   of SIGPIPE. A hang never passes.
-- Each write to the command carries on through the sample from where the last one ended, and the
-  writer only signals the end of input once all of it is written.
-- The pieces are chosen as "Calm runs" says. No piece ends inside a valid character, between CR and
-  LF, or inside a line of at most 65,536 bytes, and that includes the smaller ones that a command is
-  offered once it's overdue (NOTES.md). Each write offers all up to the piece's end or the schedule's
-  next step, and one of over 4,096 bytes only begins a piece if the pipe was seen to be empty.
+- The reader only counts as having left if it closed the pipe, at a place where the schedule has a
+  hang-up, and the command wasn't seen to have exited. So a schedule with no hang-up passes nothing
+  but the whole calm answer.
+- A calm answer is only recorded if all the first calm runs gave it, and a calm run has no steps. A
+  schedule is only blamed after the calm runs were checked again, and never if a check found one
+  that disagrees.
 - No calm answer is recorded if the first calm runs all fail with a complaint, and no other command
   is refused for complaining.
-- A calm answer is only recorded if all the first calm runs gave it. A schedule is only blamed after
-  the calm runs were checked again, and never if a check found one that disagrees.
-- The search only passes a command after as many attempts as there are schedules, none of which had
-  a fault.
-- Shrinking never adds to the number of steps, and a case's JSON decodes to the same case.
-- A run makes no blocking read or write on the command's pipes.
+- A command only passes once every planned schedule, or the saved one, has been run and had no
+  fault. There's always at least one. Once the options are accepted, the tester exits with 0 only
+  for that, and with 1 only if a schedule failed.
+
+The input:
+- Each write to the command carries on through the sample from where the last one ended, and the
+  writer only signals the end of input once all of it is written.
+- No write runs past a cut or a pause, even if only part of it goes in. Such a step is only passed
+  once the pipe was seen to be empty, unless the command has been overdue (NOTES.md), and nothing is
+  written during a pause.
+- The pieces are chosen as "Calm runs" says. No piece ends inside a valid character, between CR and
+  LF, or inside a line of at most 65,536 bytes, and that includes the smaller ones that a command is
+  offered once it's overdue. Each write offers all up to the piece's end or the schedule's next step,
+  and one of over 4,096 bytes only begins a piece if the pipe was seen to be empty.
+
+The output, and the end of a run:
+- The reader throws away just as many bytes as the tester wrote to clog the pipe. A run's output is
+  all that was read after those, and nothing else. No read goes past a stall, or is made during one.
+- A run's exit code or signal is the one that the system gave, and it only has one once the output
+  has ended or the reader has left.
+- A run is only called hung once the time limit has passed since the last write, cut, pause, stall
+  or hang-up. Output doesn't restart that limit. Apart from the first, each extra chance that an
+  overdue command gets uses up some input or a step.
+- A run makes no blocking read or write on the command's pipes, and only waits for a command that's
+  been seen to end.
+
+The case:
+- The case that's shown comes from a schedule that failed, by nothing but dropping steps, shortening
+  waits and turning pauses into cuts. No step moves, and no wait grows.
+- The replays that are reported are runs of that case. It's the one that's saved, and its JSON
+  decodes to the same case.
 
 ## What's only tested
 
-The proofs take a run's record as given. Making that record is only tested, on real processes, by the
-scripts in test/: that a piece arrives whole (which needs Linux's usual 64 KiB pipe), that cuts, stalls
-and hang-ups land where the schedule says, that a complaint is noticed, that a hang is told from a
-slow command, that the tester always finishes, and that no process is left behind.
+The proofs stop at the system's calls. They assume that a read only appends to its buffer, and it's
+checked on every call that one which gives no count adds nothing. What Linux does with those calls is
+only tested, on real processes, by the scripts in test/: that the command is joined to the right
+pipes, that a piece arrives whole (which needs the usual 64 KiB pipe), that cuts, stalls and hang-ups
+land where the schedule says, and that no process is left behind.
 
-The choice of schedules, how small a shrunk case gets, the checks on a saved case, the tester's exit
-codes and the wording of the report are only tested too. A PASS means that these schedules found no
-fault, and not that none could.
+Also only tested, there or on fake pipes in simulated time: that a clog leaves the right room, that a
+complaint is noticed, that a hang or a flood is noticed in time, that suspending the tester isn't
+taken for a hang, and that the tester always finishes. For commands that read slowly, see the first
+question in NOTES.md.
+
+The choice of schedules, how small a shrunk case gets, that a saved case fails again, the checks on
+it, exit codes 2 and 3 and the wording of the report are only tested too. A PASS means that these
+schedules found no fault, and not that none could.
