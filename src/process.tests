@@ -1,5 +1,5 @@
 // These run scripted commands on fake pipes, in simulated time.
-import exec { FakeExec, FakeStreams, Script, ScriptStep, Scripts }
+import exec { FakeExec, FakeStreams, Orphan, Script, ScriptStep, Scripts }
 
 with Exec, Scripts = FakeExec.new(), Net = FakeStreams.new()
 
@@ -96,4 +96,18 @@ test "a command that never reads a large sample has hung" {
 test "a command is stopped once it has printed more than the limit" {
   expect run_script([:stdout("x".repeat(100))]).ending == :exited(0)
   expect run_script([:stdout("x".repeat(101)), :sleep(1h)]).ending == :overflowed
+}
+
+test "a process that was there before the run is left alone, however the run ends" (
+  others: List<Bool>,
+) {
+  before = List.filled_by(others.size, at => Orphan { pid: 9000 + at, is_running: others[at] })
+  Exec.orphans = before
+  script: List<ScriptStep> = each([:read_to_end], [:sleep(1h)], [:stdout("x".repeat(101))])
+  Exec.register("filter", Script { steps: script })
+  with Subject = Process.new("filter", [], "a\n") {
+    _ = subject.run([], Limits { time: 10ms, output_bytes: 100 })
+  }
+
+  expect Exec.orphans.filter(other => other.is_running) == before.filter(other => other.is_running)
 }
