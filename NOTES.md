@@ -20,7 +20,7 @@
 5. The case that I'm shown really failed, is no larger than the one first found, and replays as it
    was saved.
 6. The tester never deadlocks, whatever my command does with its streams, and leaves none of its
-   processes running.
+   processes running. It kills none that was there before the run.
 7. No calm run is split inside a valid character, between CR and LF, or inside a line of at most
    65,536 bytes.
 8. A command whose first calm runs all fail with a complaint never gets a PASS.
@@ -29,6 +29,8 @@
 - Once the reader has left, any exit code is fair, even 0.
 - A run is over when the command has exited and its output has ended, so a process that it leaves
   behind may finish the answer. Any that remain then are killed, even daemons.
+- A shell may hand the tester children of its own, as in `> >(tee log)`. They're left alone, but a
+  process that one of them orphans during a run can't be told from the command's, and is killed.
 - The command has no controlling terminal.
 - A run has hung when the command takes no input and doesn't finish for the time limit. Printing
   doesn't restart that clock, and the tester's own pauses and stalls don't count. If the tester is

@@ -4,6 +4,7 @@ import net
 import system
 import tasks
 import ./feeder { Feeder }
+import ./leftovers
 import ./readers { ErrorReader, OutputReader }
 import ./schedule { Step }
 import ./subject { CannotTest, Limits, Subject }
@@ -13,23 +14,24 @@ import ./watchdog { Watchdog }
 pub type Process { command: Command, name: Text, sample: [u8] }
 
 pub fn Process.new(program: Setting, arguments: [Text], sample: [u8]) -> Process {
-  // Whatever a run leaves behind becomes this program's child, so that it can be killed.
-  if Exec.adopt_orphans() is :failed(cause) {
-    fail CannotTest { reason: "can't keep track of the command's processes: {cause}" }
-  }
-
+  leftovers.adopt()
   Process { command: exec.any_program(program, arguments), name: "{program}", sample }
 }
 
 pub Process is Subject {
   fn run(self, steps: [Step], limits: Limits) -> Subject.run {
-    // However a run ends, what it left behind is killed.
-    claim after Process.run_once(_) returned _ { kill_leftovers called }
-    claim after Process.run_once(_) failed _ { kill_leftovers called }
-    claim if result is :finished(_) { kill_leftovers returned _ }
+    // However a run ends, what it left behind is killed, and what was there before it is spared.
+    claim after Process.run_once(_) returned _ { leftovers.kill called }
+    claim after Process.run_once(_) failed _ { leftovers.kill called }
+    claim if result is :finished(_) { leftovers.kill returned _ }
+    claim before leftovers.bystanders() { Process.run_once never called }
+    claim before leftovers.kill(spared) { leftovers.bystanders returned spared }
 
+    bystanders = leftovers.bystanders() catch e { return :failed(e.reason) }
     outcome: Subject.run = (:finished(@run_once(steps, limits))) catch e { :failed(e.reason) }
-    kill_leftovers() catch e { return :failed("can't stop the command's processes: {e}") }
+
+    // Dropping the child has killed it, but not what it left behind if it exited by itself.
+    leftovers.kill(bystanders) catch e { return :failed(e.reason) }
     outcome
   }
 }
@@ -180,11 +182,4 @@ fn ending_of(child: exec.Child) -> Ending {
     :timed_out => fail CannotTest { reason: "interrupted" }
     :gone => panic("a child is only waited for once")
   }
-}
-
-// Dropping the child has killed it. This kills what it left behind when it exited by itself, so
-// that no run can disturb the next.
-fn kill_leftovers() {
-  exec.stop_adopted(:kill, 0s)
-  while Exec.reap() is :exited(_, _) | :killed(_, _) {}
 }
