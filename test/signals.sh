@@ -14,7 +14,14 @@ expect_cleanup() {
   wait $! || code=$?
   [ "$(kill -l "$code")" = "$1" ] || fail "expected to end by SIG$1, but got $code"
   expect_gone started
+  [ ! -s err ] || fail "SIG$1 was reported as an error"
 }
 
-# The command has exited, and a process that it left behind holds its output open.
-expect_cleanup QUIT '(sleep 0.2; exec sh -c "echo \$\$ > started; exec sleep 20") &'
+# These are all that Stet lets a program clean up after.
+for signal in HUP INT TERM QUIT XCPU; do
+  # The command is still running, with a daemon.
+  expect_cleanup $signal 'setsid sleep 20 & echo $! $$ > started; wait'
+
+  # It has exited, and a process that it left behind holds its output open.
+  expect_cleanup $signal '(sleep 0.2; exec sh -c "echo \$\$ > started; exec sleep 20") &'
+done
