@@ -31,6 +31,8 @@
   behind may finish the answer. Any that remain then are killed, even daemons.
 - A shell may hand the tester children of its own, as in `> >(tee log)`. They're left alone, but a
   process that one of them orphans during a run can't be told from the command's, and is killed.
+- SIGHUP, SIGINT, SIGQUIT, SIGTERM and SIGXCPU end the tester once it has cleaned up. After another
+  fatal signal, such as SIGKILL, what a command that had already exited left behind runs on.
 - The command has no controlling terminal.
 - A run has hung when the command takes no input and doesn't finish for the time limit. Printing
   doesn't restart that clock, and the tester's own pauses and stalls don't count. If the tester is

@@ -164,7 +164,7 @@ fn main() -> u8 {
   options = cli.read<Options>("pipetest") catch e { return cli.report(e) }
 
   // A signal cancels the run in progress, which then kills the command.
-  (exit_code, received) = sockets.until_signal([:int, :term, :hup], 10s, () => {
+  (exit_code, received) = sockets.until_signal([:int, :term, :hup, :quit, :xcpu], 10s, () => {
     (test_command(options).code) catch e {
       match e {
         // The signal ends the program below, and whatever it interrupted isn't worth reporting.
