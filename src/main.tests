@@ -17,10 +17,12 @@ test "a wrong command line or a missing sample exits with 2" with scenarios {
   })
 }
 
-test "the sample is never overwritten by a case" with scenarios {
+test "the sample is never overwritten by a case, however it's given" with scenarios {
   with_tool(() => {
-    expect run_command("-i in --save ./in cat")
-      == CommandResult { exit_code: 2, stderr: "pipetest: --save would overwrite the sample\n" }
+    expect run_command(
+      "-i {each("in", "./in", "-")} --save {each("in", "./in")} cat",
+      input: "a\nb\n",
+    ) == CommandResult { exit_code: 2, stderr: "pipetest: --save would overwrite the sample\n" }
     expect read_file("in") == "a\nb\n"
   })
 }
