@@ -57,5 +57,6 @@
 - `--replay` records new calm runs, tries the case up to `--runs` times and doesn't shrink it. It
   refuses a case that was saved for another sample.
 - The replay line that's printed repeats `--timeout` and `--max-output`.
-- `--save` only writes on a FAIL, and replaces any file there but the sample.
+- `--save` only writes on a FAIL, and replaces any file there but the sample. A file that holds the
+  same bytes counts as the sample, unless it's empty.
 - The sample, the calm answer and a few awkward outputs are held in memory.

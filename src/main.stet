@@ -86,13 +86,11 @@ fn test_command(options: Options) -> Status {
     any search.run returned some(finding) { case.steps == finding.failure.steps }
   }
 
-  if options.save is some(file)
-      and options.input.path() is some(input)
-      and io.is_same_file(file.path(), input) {
+  sample = io.reader_or_stdin(options.input.path()).read_all()
+  if options.would_overwrite(sample) {
     fail CannotTest { reason: "--save would overwrite the sample" }
   }
 
-  sample = io.reader_or_stdin(options.input.path()).read_all()
   var saved_steps: List<Step>? = none
   if options.replay is some(file) { saved_steps = saved.steps_for(sample, io.read(file.path())) }
 
@@ -116,6 +114,15 @@ fn test_command(options: Options) -> Status {
     options.save_case(saved.Case.new(sample, finding.failure.steps))
     :failed
   }
+}
+
+// A sample that came through a pipe has no name, so its file is also known by what it holds. An
+// empty file says nothing, and may well be a new one from mktemp.
+fn Options.would_overwrite(self, sample: [u8]) -> Bool {
+  file = @save else return false
+  if @input.path() is some(input) and io.is_same_file(file.path(), input) { return true }
+  found = io.stat(file.path()) else return false
+  found.kind is :file and 0 < found.size == sample.size and io.read(file.path()) == sample
 }
 
 fn Options.calm_limits(self) -> Limits {
