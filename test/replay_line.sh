@@ -1,0 +1,28 @@
+#!/bin/sh
+# The line that replays a case can be copied from a terminal, and runs the very same command.
+set -eu
+. "$(dirname "$0")/helpers.sh"
+
+# It logs its arguments, and only reads once.
+cat > reads_once.sh << 'END'
+printf '%s\0' "$@" > arguments
+dd bs=100 count=1
+END
+
+# Usage: expect_same_command SAMPLE CASE ARGUMENT...
+expect_same_command() {
+  input=$1 saved=$2
+  shift 2
+  expect_exit 1 -i "$input" --save "$saved" sh reads_once.sh "$@"
+  sed '1,/^Saved/d' out > line
+  rm arguments
+
+  pipetest() { expect_exit 1 "$@"; }
+  . ./line
+  printf '%s\0' "$@" | cmp - arguments || fail "other arguments were replayed: $(cat line)"
+  ! LC_ALL=C grep -q '[[:cntrl:]]' line || fail "a terminal wouldn't show $(cat -v line)"
+}
+
+# As for `tr é e` in Latin-1, and for tr -d with a CR.
+expect_same_command sample case "$(printf '\351')"
+expect_same_command sample case "$(printf '\r')"
