@@ -26,3 +26,16 @@ expect_same_command() {
 # As for `tr é e` in Latin-1, and for tr -d with a CR.
 expect_same_command sample case "$(printf '\351')"
 expect_same_command sample case "$(printf '\r')"
+
+# Every byte that an argument can hold: alone, all together, and beside quotes and line feeds.
+set -- '' 'é€🍰' "$(printf '\364\217\273\251 \342\200\256')"
+all=
+for number in $(seq 255); do
+  byte=$(printf "\\$(printf %o "$number")."); byte=${byte%.}
+  all=$all$byte
+  set -- "$@" "$byte" "$byte'1
+"
+done
+odd=$(printf '\351\t.')
+cp sample "sample$odd"
+expect_same_command "sample$odd" "case$odd" "$all" "$@"
