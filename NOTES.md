@@ -56,7 +56,8 @@
   10 ms or the length of a calm run, and is then doubled as a margin.
 - `--replay` records new calm runs, tries the case up to `--runs` times and doesn't shrink it. It
   refuses a case that was saved for another sample.
-- The replay line that's printed repeats `--timeout` and `--max-output`.
+- The replay line that's printed repeats `--timeout` and `--max-output`. It's for a POSIX shell,
+  and has `printf` spell any bytes that a terminal wouldn't show.
 - `--save` only writes on a FAIL, and replaces any file there but the sample. A file that holds the
   same bytes counts as the sample, unless it's empty.
 - The sample, the calm answer and a few awkward outputs are held in memory.

@@ -1,7 +1,6 @@
 // pipetest --input FILE [OPTIONS] COMMAND [ARGUMENT...]
 import cli
 import io
-import shlex
 import sockets
 import system
 import tasks
@@ -13,6 +12,7 @@ import ./report
 import ./saved
 import ./schedule { Step }
 import ./search
+import ./shell
 import ./subject { CannotTest, Limits, Subject }
 
 const calm_timeout = 30s
@@ -152,11 +152,11 @@ fn Options.save_case(self, case: saved.Case) {
 
 fn Options.replay_line(self, case_file: cli.File) -> Text {
   var line =
-    "pipetest --input={shlex.quote(@input.text())} --replay={shlex.quote(case_file.text())}"
+    "pipetest --input={shell.quote(@input.text())} --replay={shell.quote(case_file.text())}"
   if @timeout is some(limit) { line.add(" --timeout={limit}") }
   if @max_output != usual_max_output { line.add(" --max-output={@max_output}") }
-  line.add(" -- {shlex.quote(@command.text())}")
-  for argument in @arguments.texts() { line.add(" {shlex.quote(argument)}") }
+  line.add(" -- {shell.quote(@command.text())}")
+  for argument in @arguments.texts() { line.add(" {shell.quote(argument)}") }
   line
 }
 
