@@ -111,3 +111,25 @@ test "a process that was there before the run is left alone, however the run end
 
   expect Exec.orphans.filter(other => other.is_running) == before.filter(other => other.is_running)
 }
+
+// The tester's own clock, which jumps once, as it does if the tester is suspended.
+type Suspended { at: MonotonicTime, length: Duration }
+
+Suspended is Clock {
+  forward now, monotonic_micros
+
+  fn monotonic(self) -> MonotonicTime {
+    now = Clock.monotonic()
+    if now < @at { now } else { now + @length }
+  }
+}
+
+type Instant = Int where 1 <= it <= 500
+
+test "a suspension adds at most 100 ms to a run, whenever it comes" (ms: Instant, seconds: u16) {
+  at = Clock.monotonic() + Duration.from_ms(ms)
+  with Clock = Suspended { at, length: Duration.from_seconds(seconds) } {
+    run = run_script([:read_to_end, :sleep(500ms)])
+    expect run.ending == :exited(0) and 500ms <= run.elapsed <= 610ms
+  }
+}
