@@ -147,8 +147,8 @@ land where the schedule says, and that no process is left behind.
 
 Also only tested, there or on fake pipes in simulated time: that a clog leaves the right room, that a
 complaint is noticed, that a hang or a flood is noticed in time, that suspending the tester isn't
-taken for a hang, and that the tester always finishes. For commands that read slowly, see the first
-question in NOTES.md.
+taken for a hang or a slow command, and that the tester always finishes. For commands that read
+slowly, see the first question in NOTES.md.
 
 The choice of schedules, how small a shrunk case gets, that a saved case fails again, the checks on
 it, exit codes 2 and 3 and the wording of the report are only tested too. A PASS means that these

@@ -36,7 +36,7 @@ pub Process is Subject {
   }
 }
 
-type Streams { input: Feeder, output: OutputReader, errors: ErrorReader }
+type Streams { input: Feeder, output: OutputReader, errors: ErrorReader, timer: Watchdog }
 
 fn Process.run_once(self, steps: [Step], limits: Limits) -> Run {
   // A blocking read or write is how a tester would deadlock.
@@ -72,6 +72,7 @@ fn Process.run_once(self, steps: [Step], limits: Limits) -> Run {
     input: Feeder.open(steps),
     output: OutputReader.open(steps),
     errors: ErrorReader.open(),
+    timer: Watchdog { last_look: Clock.monotonic() },
   }
 
   // What's due at once is done before the command starts, so that the two can't race.
@@ -86,7 +87,7 @@ fn Process.run_once(self, steps: [Step], limits: Limits) -> Run {
     ending,
     reader_left: streams.output.has_left(),
     error_tail: copy streams.errors.tail(),
-    elapsed: Clock.monotonic() - started_at,
+    elapsed: streams.timer.elapsed(Clock.monotonic()),
   }
 }
 
@@ -139,7 +140,6 @@ fn Streams.serve(edit self, child: exec.Child, sample: [u8], limits: Limits) -> 
       or last Feeder.offer_more returned true
   }
 
-  var timer = Watchdog { last_look: Clock.monotonic() }
   while tasks.yield_now() {
     now = Clock.monotonic()
     has_exited = Exec.has_ended(child)
@@ -152,7 +152,7 @@ fn Streams.serve(edit self, child: exec.Child, sample: [u8], limits: Limits) -> 
 
     // The tester's own delays don't count against the command. Output doesn't count as progress, or
     // a command that prints forever would never be stopped.
-    idle = timer.look(now, max(@input.busy_until, @output.busy_until))
+    idle = @timer.look(now, max(@input.busy_until, @output.busy_until))
     if idle >= limits.time and not @input.offer_more(sample, now) { return :hung }
 
     // Nothing announces that a pipe has been emptied, so the loop looks again soon after a write,

@@ -10,7 +10,7 @@ pub data Run {
   ending: Ending,
   reader_left: Bool = false,  // whether the tester closed the output pipe before its end
   error_tail: List<u8> = [],  // the last bytes of standard error
-  elapsed: Duration = 0s,
+  elapsed: Duration = 0s,     // without any time in which the tester was held up
 }
 
 // What the command gives when nothing is awkward.

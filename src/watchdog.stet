@@ -1,10 +1,14 @@
-// Counts how long a command has been idle, which is what the time limit applies to.
+// Counts how long a command has run, and how long it's been idle, which the time limit applies to.
 
 // The tester looks at a run every few milliseconds. After a longer gap it was held up itself, as by
 // Ctrl-Z, and the command may have been waiting for it. So a gap counts for no more than this.
 const longest_gap = 100ms
 
-pub data Watchdog { last_look: MonotonicTime, idle: Duration = 0s }
+pub data Watchdog { last_look: MonotonicTime, idle: Duration = 0s, watched: Duration = 0s }
+
+pub fn Watchdog.elapsed(self, now: MonotonicTime) -> Duration {
+  @watched + min(now - @last_look, longest_gap)
+}
 
 // Returns the idle time, which is negative until `busy_until`.
 pub fn Watchdog.look(edit self, now: MonotonicTime, busy_until: MonotonicTime) -> Duration {
@@ -24,6 +28,7 @@ pub fn Watchdog.look(edit self, now: MonotonicTime, busy_until: MonotonicTime) -
 
   idle_before = if busy_until >= @last_look { 0s } else { @idle }
   @idle = min(idle_before + min(now - @last_look, longest_gap), now - busy_until)
+  @watched = @elapsed(now)
   @last_look = now
   @idle
 }
