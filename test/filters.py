@@ -164,6 +164,12 @@ def is_slow_on_each_read():
         os.write(1, chunk)
 
 
+def works_through_a_backlog():
+    for chunk in list(chunks()):
+        time.sleep(0.1)
+        os.write(1, chunk)
+
+
 def waits_for_the_end():
     hang_up = select.poll()
     hang_up.register(0, select.POLLHUP)

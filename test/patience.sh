@@ -13,6 +13,10 @@ expect_exit 0 -i one-byte --mixtures 0 --timeout 1s --pause 1200ms cat
 # It spends longer than the time limit on all of the fragments, but not on any one.
 expect_exit 0 -i sample --mixtures 0 --timeout 1s --pause 1ms "$python" -S "$filters" is_slow_on_each_read
 
+# It queues up the fragments, and then takes longer than the time limit to print the right answer.
+write_case sample "$(seq -s , -f '{"cut":%g}' 20)"
+expect_exit 0 -i sample --runs 2 --timeout 1s --replay case "$python" -S "$filters" works_through_a_backlog
+
 # The tester is suspended for longer than the time limit, as by Ctrl-Z, in the first awkward run.
 # Meanwhile the command finishes, or waits for room in its output pipe.
 cat > suspends.sh << 'END'
