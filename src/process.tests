@@ -1,5 +1,8 @@
 // These run scripted commands on fake pipes, in simulated time.
 import exec { FakeExec, FakeStreams, Orphan, Script, ScriptStep, Scripts }
+import sim
+import ./bench { Failure }
+import ./fakes { bench_for }
 
 with Exec, Scripts = FakeExec.new(), Net = FakeStreams.new()
 
@@ -65,6 +68,36 @@ test "printing doesn't put off a hang" {
   printing: ScriptStep = each(:stdout("."), :stderr("."))
   run = run_script(List.filled(20, printing).flat_map(step => [step, :sleep(300ms)]))
   expect run.ending == :hung and run.took(1s)
+}
+
+// An awkward run, whose time limit is 2 s.
+fn attempt_script(script: List<ScriptStep>, calm_output: Str) -> Failure? {
+  rig = bench_for(calm_output)
+  Exec.register("filter", Script { steps: script })
+  with Subject = Process.new("filter", [], "a\nb\n") { rig.attempt([:cut(1)]) }
+}
+
+type Gap = Int where 0 <= it <= 1990
+
+// Reads its input, and then prints an x after each of the gaps.
+fn trickle(gaps: [Gap]) -> List<ScriptStep> {
+  var script: List<ScriptStep> = [:read_to_end]
+  for ms in gaps { script.append([:sleep(Duration.from_ms(ms)), :stdout("x")]) }
+  script
+}
+
+test "a command that keeps printing more of the calm answer passes" (gaps: [Gap; 3]) {
+  sim.set_max_delay(0ms)
+  expect attempt_script(trickle(gaps), "xxx") is none
+}
+
+test "once it stops doing so it has just the time limit, whatever else it prints" (gaps: [Gap; 2]) {
+  sim.set_max_delay(0ms)
+  (calm_output, printing): (Str, ScriptStep) =
+    each(("xx", :stdout("x")), ("xxabc", :stdout("b")), ("xxabc", :stderr("a")))
+  noise = List.filled(20, printing).flat_map(step => [:sleep(300ms), step])
+  failure = attempt_script(trickle(gaps) + noise, calm_output) else panic("it passed")
+  expect failure.fault == :hung and failure.run.took(Duration.from_ms(gaps[0] + gaps[1]) + 2s)
 }
 
 test "each fragment that's read restarts the time limit" {
