@@ -34,10 +34,10 @@
 - SIGHUP, SIGINT, SIGQUIT, SIGTERM and SIGXCPU end the tester once it has cleaned up. After another
   fatal signal, such as SIGKILL, what a command that had already exited left behind runs on.
 - The command has no controlling terminal.
-- A run has hung when the command takes no input and doesn't finish for the time limit. Printing
-  doesn't restart that clock, and the tester's own pauses and stalls don't count. If the tester is
-  held up, as by Ctrl-Z, that counts for at most 100 ms each time, also in the length of a calm
-  run.
+- A run has hung when the command takes no input and doesn't finish for the time limit. In an
+  awkward run, printing more of the calm answer restarts that clock, as long as all of the output is
+  right. No other printing does. The tester's own pauses and stalls don't count. If the tester is
+  held up, as by Ctrl-Z, that counts for at most 100 ms each time, also in the length of a calm run.
 - If a command leaves a fragment unread for the whole time limit, the schedule's steps no longer wait
   for its reads, and it gets the time limit again. Each time the limit runs out, the pipe is also
   topped up with whole lines of up to 4,096 bytes, and if any fit, the limit starts again.

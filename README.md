@@ -124,8 +124,9 @@ The output, and the end of a run:
 - A run's exit code or signal is the one that the system gave, and it only has one once the output
   has ended or the reader has left.
 - A run is only called hung once the time limit has passed since the last write, cut, pause, stall
-  or hang-up. Output doesn't restart that limit. Apart from the first, each extra chance that an
-  overdue command gets uses up some input or a step.
+  or hang-up, and since the last output that was counted as progress. More of the calm answer is
+  always counted, and each count uses up some of that answer. Apart from the first, each extra
+  chance that an overdue command gets uses up some input or a step.
 - After a run, the tester goes on killing until the system lists no children but those that it had
   before the run, which it spares. If that takes too long, there's no verdict.
 - A run makes no blocking read or write on the command's pipes, and only waits for a command that's

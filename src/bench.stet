@@ -47,7 +47,7 @@ pub fn Bench.attempt(self, steps: [Step]) -> Failure? {
     }
   }
 
-  run = subject.run(steps, @limits)
+  run = subject.run(steps, @limits, @baseline.answer.output)
   fault = try verdict.judge(@baseline.answer, run)
   Failure { steps: copy steps, run, fault }
 }

@@ -13,7 +13,7 @@ pub fn run_of(output: Str, ending: Ending = :exited(0)) -> Run {
 pub type Scripted { pub runs: List<Run>, pub count: Int = 0 }
 
 pub Scripted is Subject {
-  fn run(edit self, _steps: [Step], _limits: Limits) -> Subject.run {
+  fn run(edit self, _steps: [Step], _limits: Limits, _answer: [u8]) -> Subject.run {
     @count += 1
     :finished(@runs[min(@count, @runs.size) - 1])
   }
@@ -31,7 +31,7 @@ pub fn bench_for(output: Str) -> Bench {
 pub type Fragile { pub needed: List<Step> }
 
 pub Fragile is Subject {
-  fn run(self, steps: [Step], _limits: Limits) -> Subject.run {
+  fn run(self, steps: [Step], _limits: Limits, _answer: [u8]) -> Subject.run {
     breaks = @needed.all(wanted => steps.any(step => covers(step, wanted)))
     :finished(run_of(if breaks { "wrong" } else { "right" }))
   }

@@ -28,7 +28,7 @@ data Options {
   mixtures: MixtureCount = 8,  // how many random schedules to try after the planned ones
   seed: u64 = 1,               // picks among the possible schedules
   shrink_tries: Size = 300,    // how many smaller schedules to try at most
-  // how long the command may take to read a fragment, or to read the last one and finish (by
+  // how long the command may take to read a fragment, print more of the calm answer or finish (by
   // default 30s in a calm run, and 2s more than ten calm runs take in an awkward one)
   timeout: Timeout?,
   max_output: Mebibytes = usual_max_output,  // how much a calm run may print, in MiB

@@ -5,6 +5,7 @@ import system
 import tasks
 import ./feeder { Feeder }
 import ./leftovers
+import ./progress { Progress }
 import ./readers { ErrorReader, OutputReader }
 import ./schedule { Step }
 import ./subject { CannotTest, Limits, Subject }
@@ -19,7 +20,7 @@ pub fn Process.new(program: Setting, arguments: [Text], sample: [u8]) -> Process
 }
 
 pub Process is Subject {
-  fn run(self, steps: [Step], limits: Limits) -> Subject.run {
+  fn run(self, steps: [Step], limits: Limits, answer: [u8]) -> Subject.run {
     // However a run ends, what it left behind is killed, and what was there before it is spared.
     claim after Process.run_once(_) returned _ { leftovers.kill called }
     claim after Process.run_once(_) failed _ { leftovers.kill called }
@@ -28,7 +29,9 @@ pub Process is Subject {
     claim before leftovers.kill(spared) { leftovers.bystanders returned spared }
 
     bystanders = leftovers.bystanders() catch e { return :failed(e.reason) }
-    outcome: Subject.run = (:finished(@run_once(steps, limits))) catch e { :failed(e.reason) }
+    outcome: Subject.run = (:finished(@run_once(steps, limits, answer))) catch e {
+      :failed(e.reason)
+    }
 
     // Dropping the child has killed it, but not what it left behind if it exited by itself.
     leftovers.kill(bystanders) catch e { return :failed(e.reason) }
@@ -36,9 +39,15 @@ pub Process is Subject {
   }
 }
 
-type Streams { input: Feeder, output: OutputReader, errors: ErrorReader, timer: Watchdog }
+type Streams {
+  input: Feeder,
+  output: OutputReader,
+  errors: ErrorReader,
+  progress: Progress,
+  timer: Watchdog,
+}
 
-fn Process.run_once(self, steps: [Step], limits: Limits) -> Run {
+fn Process.run_once(self, steps: [Step], limits: Limits, answer: [u8]) -> Run {
   // A blocking read or write is how a tester would deadlock.
   claim Net.read never called and Net.write never called
   claim before exec.wait_for_end(_) { last Exec.has_ended returned true }
@@ -72,6 +81,7 @@ fn Process.run_once(self, steps: [Step], limits: Limits) -> Run {
     input: Feeder.open(steps),
     output: OutputReader.open(steps),
     errors: ErrorReader.open(),
+    progress: Progress { at: Clock.monotonic() },
     timer: Watchdog { last_look: Clock.monotonic() },
   }
 
@@ -80,7 +90,7 @@ fn Process.run_once(self, steps: [Step], limits: Limits) -> Run {
   streams.input.advance(@sample, started_at)
   streams.output.advance(started_at, command_has_exited: false)
   child = @start(streams)
-  ending = streams.serve(child, @sample, limits)
+  ending = streams.serve(child, @sample, limits, answer)
 
   Run {
     output: streams.output.received,
@@ -113,7 +123,13 @@ fn Process.start(self, streams: Streams) -> exec.Child {
 }
 
 // Serves the pipes until the command has exited and its output has ended, or it has to be stopped.
-fn Streams.serve(edit self, child: exec.Child, sample: [u8], limits: Limits) -> Ending {
+fn Streams.serve(
+  edit self,
+  child: exec.Child,
+  sample: [u8],
+  limits: Limits,
+  answer: [u8],
+) -> Ending {
   // A run is only over once the command has exited and its output has ended.
   claim if succeeds and result is :exited(_) | :killed(_) { @output.is_finished() }
 
@@ -121,15 +137,23 @@ fn Streams.serve(edit self, child: exec.Child, sample: [u8], limits: Limits) -> 
   claim before OutputReader.advance(_, _, has_exited) { last Exec.has_ended returned has_exited }
   claim @output.hang_up_at is none or @output.hang_up_at == old @output.hang_up_at
 
-  // It has only hung if the time limit has passed since the last input, pause or stall, and the
-  // command can't be offered more.
+  // It has only hung if the time limit has passed since the last input, pause, stall or right
+  // output, and the command can't be offered more.
   claim if succeeds and result is :hung {
     any Clock.monotonic() returned now {
-      now - @input.busy_until >= limits.time and now - @output.busy_until >= limits.time
+      now - @input.busy_until >= limits.time
+        and now - @output.busy_until >= limits.time
+        and now - @progress.at >= limits.time
     }
   }
 
   claim if succeeds and result is :hung { last Feeder.offer_more returned false }
+
+  // By then all of its output has been compared with the answer.
+  claim before Progress.note(_, _, expected, _) { expected == answer }
+  claim if succeeds and result is :hung {
+    last Progress.note(_, output, _, _) returned _ and output == @output.received
+  }
 
   // Until then, the schedule's cuts hold.
   claim before Feeder.offer_more(feeder, _, now) { now - feeder.busy_until >= limits.time }
@@ -150,9 +174,10 @@ fn Streams.serve(edit self, child: exec.Child, sample: [u8], limits: Limits) -> 
     if @output.received.size > limits.output_bytes { return :overflowed }
     if has_exited and @output.is_finished() { return ending_of(child) }
 
-    // The tester's own delays don't count against the command. Output doesn't count as progress, or
-    // a command that prints forever would never be stopped.
-    idle = @timer.look(now, max(@input.busy_until, @output.busy_until))
+    // The tester's own delays don't count against the command. Only the right output counts as
+    // progress, or a command that prints forever would never be stopped.
+    @progress.note(@output.received, answer, now)
+    idle = @timer.look(now, max(max(@input.busy_until, @output.busy_until), @progress.at))
     if idle >= limits.time and not @input.offer_more(sample, now) { return :hung }
 
     // Nothing announces that a pipe has been emptied, so the loop looks again soon after a write,

@@ -8,7 +8,8 @@ with Exec, Scripts = FakeExec.new(), Net = FakeStreams.new()
 
 fn run_script(script: List<ScriptStep>, steps: [Step] = [], sample: Str = "a\nb\n") -> Run {
   Exec.register("filter", Script { steps: script })
-  Process.new("filter", [], sample).run_once(steps, Limits { time: 1s, output_bytes: 100 })
+  Process.new("filter", [], sample)
+    .run_once(steps, Limits { time: 1s, output_bytes: 100 }, answer: [])
 }
 
 // A scripted command takes its input at once. This makes each write look unread for a while.
@@ -64,7 +65,7 @@ test "a command has just the time limit to finish" {
   expect late.ending == :hung and late.took(1s)
 }
 
-test "printing doesn't put off a hang" {
+test "in a calm run, printing doesn't put off a hang" {
   printing: ScriptStep = each(:stdout("."), :stderr("."))
   run = run_script(List.filled(20, printing).flat_map(step => [step, :sleep(300ms)]))
   expect run.ending == :hung and run.took(1s)

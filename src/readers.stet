@@ -137,7 +137,7 @@ pub fn OutputReader.advance(edit self, now: MonotonicTime, command_has_exited: B
     @stops != old @stops or Pipe.read called
   }
 
-  // A stall or the hang-up restarts the time limit, and output doesn't.
+  // A stall or the hang-up restarts the time limit, and nothing else here does.
   claim if @stops != old @stops {
     (old @stops).last() is some(stop)
       and old @stops == @stops + [stop]

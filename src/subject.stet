@@ -2,12 +2,13 @@
 import ./schedule { Step }
 import ./verdict { Run }
 
-// A run has hung once the command has gone for `time` without taking input or finishing.
+// A run has hung once the command has gone for `time` without taking input, printing more of the
+// calm answer or finishing.
 pub data Limits { time: Duration, output_bytes: Size } where time > 0s
 
 pub port Subject {
-  // Runs the command once on the sample.
-  run(steps: [Step], limits: Limits) within forever -> finished(Run) | failed(Text)
+  // Runs the command once on the sample. `answer` is the calm output, or empty in a calm run.
+  run(steps: [Step], limits: Limits, answer: [u8]) within forever -> finished(Run) | failed(Text)
     // The reader only leaves where the schedule says, so a calm run is always on an open pipe.
     claim if result is :finished(record) and record.reader_left {
       steps.has(:hang_up(record.output.size))
@@ -17,17 +18,20 @@ pub port Subject {
 // The reason that there's no verdict. It's never the fault of a schedule.
 pub data CannotTest { reason: Text }
 
-pub fn run(steps: [Step], limits: Limits) -> Run {
+pub fn run(steps: [Step], limits: Limits, answer: [u8] = []) -> Run {
   // Other claims count calls of this function, so each has to be one run of just that schedule.
   claim Subject.run.calls.size == 1
-  claim before Subject.run(asked, given) { asked == steps and given == limits }
+  claim before Subject.run(asked, given, expected) {
+    asked == steps and given == limits and expected == answer
+  }
+
   claim if succeeds {
     Subject.run returned :finished(result)
   } else {
     Subject.run never returned :finished(_)
   }
 
-  match Subject.run(steps, limits) {
+  match Subject.run(steps, limits, answer) {
     :finished(finished) => finished
     :failed(reason) => fail CannotTest { reason }
     :timed_out | :canceled | :malformed => fail CannotTest { reason: "interrupted" }
