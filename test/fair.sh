@@ -25,6 +25,7 @@ expect_exit 0 -i large --pause 20ms head -n 1
 # Its answer changes after the first calm runs, for a reason of its own.
 expect_exit 3 -i sample sh -c 'cat; echo >> count; [ $(wc -l < count) -le 4 ] || echo drifted'
 expect_text out 'UNSTABLE'
+! grep -q FAIL out || fail "a schedule was blamed for an unstable command"
 
 expect_exit 3 -i sample sh -c 'cat; echo $$'
 expect_text out 'UNSTABLE'
