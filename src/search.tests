@@ -35,6 +35,24 @@ test "a command whose answer has drifted is unstable" {
   expect search_with("ax") fails Unstable { .. }
 }
 
+type Transcript { lines: List<Text> = [] }
+
+Transcript is Console {
+  forward line
+
+  fn print(edit self, t: Str) { @lines.push(t) }
+}
+
+test "whenever its answer drifts, only the trials that passed are listed" (good_runs: u8) {
+  rig = bench_for("a")
+  trials = List.filled_by(256, at => Trial { name: "a cut", steps: [:cut(at)] })
+  runs = List.filled(good_runs, run_of("a")) + [run_of("x")]
+  with Subject = Scripted { runs }, Console = Transcript {} {
+    expect run(rig, trials, Effort { replays: 2, shrink_tries: 100 }) fails Unstable { .. }
+    expect Console.lines == List.filled(good_runs, "  ok    a cut (1 step)")
+  }
+}
+
 test "a failure that doesn't repeat is only reported if many more calm runs agree" {
   expect search_with("xa")?.failed_replays == 0
   expect search_with("x" + "a".repeat(23) + "xa") fails Unstable { .. }
