@@ -53,6 +53,8 @@
 - Each replay of a failure is followed by a calm run. If not every replay fails, 20 more calm runs
   have to agree, and then it's still a FAIL, but is marked intermittent. One that never fails again
   isn't shrunk.
+- A schedule is only listed as FAIL after those replays. The shrunk case is replayed in the same
+  way, so a command that only drifts during shrinking still ends as UNSTABLE, after that line.
 - A smaller schedule is kept if it fails twice in a row, with any fault. A wait isn't shrunk below
   10 ms or the length of a calm run, and is then doubled as a margin.
 - `--replay` records new calm runs, tries the case up to `--runs` times and doesn't shrink it. It

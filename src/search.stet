@@ -47,16 +47,18 @@ pub fn run(rig: Bench, trials: [Trial], effort: Effort) -> Finding? {
   }
 
   for trial in trials {
-    outcome = rig.attempt(trial.steps)
-    mark = if outcome is none { "ok  " } else { "FAIL" }
-    Console.print("  {mark}  {trial.name} ({trial.steps.size.with_noun("step", "steps")})")
-    if outcome is some(failure) { return investigate(rig, failure, effort) }
+    if rig.attempt(trial.steps) is some(failure) { return investigate(rig, trial, failure, effort) }
+    print_trial("ok  ", trial)
   }
 
   none
 }
 
-fn investigate(rig: Bench, failure: Failure, effort: Effort) -> Finding {
+fn print_trial(mark: Str, trial: Trial) {
+  Console.print("  {mark}  {trial.name} ({trial.steps.size.with_noun("step", "steps")})")
+}
+
+fn investigate(rig: Bench, trial: Trial, failure: Failure, effort: Effort) -> Finding {
   claim if succeeds {
     result.steps_at_first == failure.steps.size
       and shrink.is_no_larger(result.failure.steps, failure.steps)
@@ -69,6 +71,9 @@ fn investigate(rig: Bench, failure: Failure, effort: Effort) -> Finding {
       and count == result.failed_replays
   }
 
+  // Nothing is printed about the failure until the calm runs have been checked again.
+  claim before Console.print(_) { Baseline.recheck returned _ }
+
   var finding = Finding {
     failure,
     steps_at_first: failure.steps.size,
@@ -76,6 +81,8 @@ fn investigate(rig: Bench, failure: Failure, effort: Effort) -> Finding {
     replays: effort.replays,
     failed_replays: replay(rig, failure, effort.replays),
   }
+
+  print_trial("FAIL", trial)
 
   // Shrinking can't learn anything from a schedule that doesn't fail again.
   if finding.failed_replays == 0 or effort.shrink_tries == 0 { return finding }
