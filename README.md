@@ -98,9 +98,9 @@ The verdict:
 - The reader only counts as having left if it closed the pipe, at a place where the schedule has a
   hang-up, and the command wasn't seen to have exited. So a schedule with no hang-up passes nothing
   but the whole calm answer.
-- A calm answer is only recorded if all the first calm runs gave it, and a calm run has no steps. A
-  schedule is only blamed after the calm runs were checked again, and never if a check found one
-  that disagrees.
+- A calm answer is only recorded if all the first calm runs gave it, and a calm run has no steps. The
+  verdict is only FAIL after the calm runs were checked again, and never if a check found one that
+  disagrees.
 - No calm answer is recorded if the first calm runs all fail with a complaint, and no other command
   is refused for complaining.
 - A command only passes once every planned schedule, or the saved one, has been run and had no
@@ -142,9 +142,9 @@ The case:
 
 The proofs stop at the system's calls. They assume that a read only appends to its buffer, and it's
 checked on every call that one which gives no count adds nothing. What Linux does with those calls is
-only tested, on real processes, by the scripts in test/: that the command is joined to the right
-pipes, that a piece arrives whole (which needs the usual 64 KiB pipe), that cuts, stalls and hang-ups
-land where the schedule says, and that no process is left behind.
+only tested, on real processes, by the scripts in test/: that the command gets its arguments and is
+joined to the right pipes, that a piece arrives whole (which needs the usual 64 KiB pipe), that
+cuts, stalls and hang-ups land where the schedule says, and that no process is left behind.
 
 Also only tested, there or on fake pipes in simulated time: that a clog leaves the right room, that a
 complaint is noticed, that a hang or a flood is noticed in time, that suspending the tester isn't

@@ -11,6 +11,11 @@ pub data Bench { baseline: Baseline, limits: Limits }
 
 // Without a `timeout` from the user, a hang is noticed much sooner than in a calm run.
 pub fn Bench.new(take baseline: Baseline, timeout: Duration?) -> Bench {
+  // The user's time limit is kept, and the right answer is never too much.
+  claim if timeout is some(time) { result.limits.time == time }
+  claim result.limits.output_bytes >= result.baseline.answer.output.size
+  claim result.baseline.answer == (old baseline).answer
+
   limits = Limits {
     time: timeout else (2s + baseline.slowest * 10),
     output_bytes: baseline.answer.output.size + extra_output_bytes,
@@ -28,6 +33,10 @@ pub type Failure {
 
 pub fn Bench.attempt(self, steps: [Step]) -> Failure? {
   claim if succeeds { subject.run.calls.size == 1 }
+  claim before subject.run(_, limits, answer) {
+    limits == @limits and answer == @baseline.answer.output
+  }
+
   claim if succeeds {
     every subject.run(tried, _) returned run {
       tried == steps and result?.fault == verdict.judge(@baseline.answer, run)

@@ -81,6 +81,14 @@ fn test_command(options: Options) -> Status {
       }
   }
 
+  // The command gets the sample that was read, and is judged by its own calm runs.
+  claim before Process.new(_, _, given) { io.Reader.read_all returned given }
+  claim before Bench.new(baseline, timeout) {
+    calm.record returned baseline and timeout == options.timeout
+  }
+
+  claim before search.run(rig, _, _) { Bench.new returned rig }
+
   // What's saved is the case that was found.
   claim before Options.save_case(_, case) {
     any search.run returned some(finding) { case.steps == finding.failure.steps }
@@ -141,6 +149,9 @@ fn Options.planned_trials(self, sample: [u8], baseline: Baseline) -> List<Trial>
 }
 
 fn Options.save_case(self, case: saved.Case) {
+  claim before saved.Case.encode(encoded) { encoded == case }
+  claim if succeeds and @save is not none { saved.Case.encode called and io.save_or_print called }
+
   file = @save else {
     if @replay is none { Console.print("To keep this case, add --save FILE.") }
     return

@@ -12,15 +12,25 @@ import ./subject { CannotTest, Limits, Subject }
 import ./verdict { Ending, Run }
 import ./watchdog { Watchdog }
 
-pub type Process { command: Command, name: Text, sample: [u8] }
+pub type Process { command: Command, name: Text, pub readonly sample: [u8] }
 
 pub fn Process.new(program: Setting, arguments: [Text], sample: [u8]) -> Process {
+  claim if succeeds { result.sample == sample }
+
   leftovers.adopt()
   Process { command: exec.any_program(program, arguments), name: "{program}", sample }
 }
 
 pub Process is Subject {
   fn run(self, steps: [Step], limits: Limits, answer: [u8]) -> Subject.run {
+    // The record is that of one run, made just as it was asked for.
+    claim Process.run_once.calls.size <= 1
+    claim before Process.run_once(_, asked, given, expected) {
+      asked == steps and given == limits and expected == answer
+    }
+
+    claim if result is :finished(record) { Process.run_once returned record }
+
     // However a run ends, what it left behind is killed, and what was there before it is spared.
     claim after Process.run_once(_) returned _ { leftovers.kill called }
     claim after Process.run_once(_) failed _ { leftovers.kill called }
@@ -56,9 +66,14 @@ fn Process.run_once(self, steps: [Step], limits: Limits, answer: [u8]) -> Run {
   claim before Feeder.open(given) { given == steps }
   claim before OutputReader.open(given) { given == steps }
   claim before Feeder.advance(_, sample) { sample == @sample }
+  claim before Streams.serve(_, _, sample, given, expected) {
+    sample == @sample and given == limits and expected == answer
+  }
+
   claim never uses Net.write except [Feeder.advance, OutputReader.open]
 
   // The record has the command's own ending, and a hang-up only if the schedule has it.
+  claim if succeeds { Streams.serve returned result.ending }
   claim if succeeds {
     match result.ending {
       :exited(code) => exec.wait_for_end returned :exited(code)
@@ -150,7 +165,10 @@ fn Streams.serve(
   claim if succeeds and result is :hung { last Feeder.offer_more returned false }
 
   // By then all of its output has been compared with the answer.
-  claim before Progress.note(_, _, expected, _) { expected == answer }
+  claim before Progress.note(_, _, expected, now) {
+    expected == answer and last Clock.monotonic() returned now
+  }
+
   claim if succeeds and result is :hung {
     last Progress.note(_, output, _, _) returned _ and output == @output.received
   }
