@@ -1,11 +1,17 @@
 # Notes
 
 ## Open questions about the spec
-- **Has a command hung if it's still reading, but slowly?** The tester can only see whether the input
-  pipe is empty, since Stet has no call for how much is in it. So here input only counts as taken
-  when more can be written. A command that needs longer than the time limit to get through the last
-  fragment and finish, such as a slow shell `read` loop, is called hung, and needs a longer
-  `--timeout`.
+- **Has a command hung if it's still working, but slowly?** The tester can only see whether the
+  input pipe is empty, since Stet has no call for how much is in it. So here input only counts as
+  taken when more can be written. A command that needs longer than the time limit to get through the
+  last fragment and finish, such as a slow shell `read` loop, is called hung, and needs a longer
+  `--timeout`. In an awkward run it's spared while it prints the calm answer, but one that silently
+  works through hundreds of queued fragments gets a FAIL. The alternative is a limit that grows with
+  the number of cuts, which would make real hangs slower to find and shrink.
+- **Should a calm run read the sample as a file?** The spec starts from a filter that works on a
+  file, but here calm runs use a pipe too. So a filter that's wrong on every pipe, such as one that
+  takes the size from `fstat`, has that as its calm answer and passes. A calm run from a file would
+  catch it, but would give a fault with no steps to save.
 - **What if a command doesn't finish a piece of a large sample within the time limit?** It may only
   be slow, so here it's offered more, in smaller pieces than README.md gives, which moves the later
   splits. Rule 7 still holds, so that only works with lines of up to 4,096 bytes. With longer ones
@@ -33,7 +39,8 @@
   process that one of them orphans during a run can't be told from the command's, and is killed.
 - SIGHUP, SIGINT, SIGQUIT, SIGTERM and SIGXCPU end the tester once it has cleaned up. After another
   fatal signal, such as SIGKILL, what a command that had already exited left behind runs on.
-- The command has no controlling terminal.
+- The command has no controlling terminal. It inherits no descriptor but its three pipes, so an
+  argument like `<(…)` doesn't work, and no environment variable whose name starts with `STET_`.
 - A run has hung when the command takes no input and doesn't finish for the time limit. In an
   awkward run, printing more of the calm answer restarts that clock, as long as all of the output is
   right. No other printing does. The tester's own pauses and stalls don't count. If the tester is
