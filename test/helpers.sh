@@ -22,6 +22,11 @@ expect_text() {
   grep -qF -- "$2" "$1" || fail "expected '$2' in $1"
 }
 
+# Checks all that the tester printed on standard output.
+expect_output() {
+  [ "$(cat out)" = "$1" ] || fail "expected the output: $1"
+}
+
 # Checks the sizes that logs_its_reads saw, with runs that are alike listed once.
 expect_reads() {
   actual=$(sort -u reads | tr '\n' ';')
