@@ -20,9 +20,9 @@ pub Scripted is Subject {
 }
 
 // A bench whose calm answer is this output, with exit code 0.
-pub fn bench_for(output: Str) -> Bench {
-  with Subject = Scripted { runs: [run_of(output)] } {
-    Bench.new(calm.record(2, Limits { time: 1s, output_bytes: 100 }), none)
+pub fn bench_for(output: Str, calm_run: Duration = 0s, timeout: Duration? = none) -> Bench {
+  with Subject = Scripted { runs: [Run { ..run_of(output), elapsed: calm_run }] } {
+    Bench.new(calm.record(2, Limits { time: 1s, output_bytes: 100 }), timeout)
   }
 }
 

@@ -1,7 +1,7 @@
 // These run scripted commands on fake pipes, in simulated time.
 import exec { FakeExec, FakeStreams, Orphan, Script, ScriptStep, Scripts }
 import sim
-import ./bench { Failure }
+import ./bench { Bench, Failure }
 import ./fakes { bench_for }
 
 with Exec, Scripts = FakeExec.new(), Net = FakeStreams.new()
@@ -12,7 +12,8 @@ fn run_script(script: List<ScriptStep>, steps: [Step] = [], sample: Str = "a\nb\
     .run_once(steps, Limits { time: 1s, output_bytes: 100 }, answer: [])
 }
 
-// A scripted command takes its input at once. This makes each write look unread for a while.
+// A scripted command takes its input at once. This makes each write look unread for a while, and
+// for an hour if it has a "!".
 type SlowReader { delay: Duration, unread_until: MonotonicTime }
 
 SlowReader is Net {
@@ -41,7 +42,7 @@ SlowReader is Net {
     attach_to_task
 
   fn write_some(edit self, c: net.Conn, bytes: [u8]) -> Net.write_some {
-    @unread_until = Clock.monotonic() + @delay
+    @unread_until = Clock.monotonic() + if bytes.has('!') { 1h } else { @delay }
     Net.write_some(c, bytes)
   }
 
@@ -99,6 +100,73 @@ test "once it stops doing so it has just the time limit, whatever else it prints
   noise = List.filled(20, printing).flat_map(step => [:sleep(300ms), step])
   failure = attempt_script(trickle(gaps) + noise, calm_output) else panic("it passed")
   expect failure.fault == :hung and failure.run.took(Duration.from_ms(gaps[0] + gaps[1]) + 2s)
+}
+
+// Tries a command that reads its input up to the first "!", and is silent for `work` before it
+// prints "done".
+fn Bench.attempt_silent(self, steps: [Step], sample: Str, work: Duration) -> Failure? {
+  sim.set_max_delay(0ms)
+  Exec.register("filter", Script { steps: [:read_to_end, :sleep(work), :stdout("done")] })
+  with Net = SlowReader { delay: 0s, unread_until: Clock.monotonic() } {
+    with Subject = Process.new("filter", [], sample) { @attempt(steps) }
+  }
+}
+
+fn a_byte_at_a_time(cuts: Int) -> List<Step> { List.filled_by(cuts, at => Step.cut(at + 1)) }
+
+type CalmMillis = Int where 50 <= it <= 150
+type CutCount = Int where 0 <= it <= 200
+
+test "by default, a command may need a calm run's time for each cut that it has read" (
+  ms: CalmMillis,
+  cuts: CutCount,
+) {
+  calm_run = Duration.from_ms(ms)
+  rig = bench_for("done", calm_run)
+  work = calm_run * (cuts + 1)
+  expect rig.attempt_silent(a_byte_at_a_time(cuts), "a".repeat(cuts + 1), work) is none
+}
+
+type Place = Int where 0 <= it <= 6
+type StepKind = cut | pause | stall | clog | hang_up
+type Schedule = List<(StepKind, Place)> where it.size <= 12
+
+fn steps_of(drawn: Schedule) -> List<Step> {
+  drawn.map(((kind, at)) => match kind {
+    :cut => Step.cut(at)
+    :pause => Step.pause(at, 1)
+    :stall => Step.stall(at, 1)
+    :clog => Step.clog(at, 1)
+    :hang_up => Step.hang_up(at)
+  })
+}
+
+test "a hang is found at a limit that only the cuts and pauses that were read add to" (
+  drawn: Schedule,
+  bytes_read: Place,
+  ms: CalmMillis,
+) {
+  timeout: Duration? = each(none, 1s)
+  calm_run = Duration.from_ms(ms)
+  places = drawn.filter_map(((kind, at)) => if kind is :cut | :pause { at } else { none })
+  limit = timeout else (2s + calm_run * (10 + places.count(at => 0 < at <= bytes_read)))
+
+  // A command that leaves a fragment unread gets the same limit again, once the rest is given up.
+  due = if places.any(at => at > bytes_read) { limit * 2 } else { limit }
+
+  sample = "a".repeat(bytes_read).pad_end(6, '!')
+  failure = bench_for("done", calm_run, timeout).attempt_silent(steps_of(drawn), sample, 1h)
+    else panic("it passed")
+
+  // The schedule's own waits add a little, but less than a calm run would.
+  expect failure.fault == :hung and due <= failure.run.elapsed < due + 25ms
+}
+
+test "the limit grows by 30 s at most" {
+  (cuts, growth) = each((42, 29.4s), (43, 30s), (2048, 30s))
+  rig = bench_for("done", 700ms)
+  failure = rig.attempt_silent(a_byte_at_a_time(cuts), "a".repeat(cuts), 1h) else panic("it passed")
+  expect failure.fault == :hung and failure.run.took(2s + 7s + growth)
 }
 
 test "each fragment that's read restarts the time limit" {
