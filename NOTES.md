@@ -1,13 +1,6 @@
 # Notes
 
 ## Open questions about the spec
-- **Has a command hung if it's still working, but slowly?** The tester can only see whether the
-  input pipe is empty, since Stet has no call for how much is in it. So here input only counts as
-  taken when more can be written. A command that needs longer than the time limit to get through the
-  last fragment and finish, such as a slow shell `read` loop, is called hung, and needs a longer
-  `--timeout`. In an awkward run it's spared while it prints the calm answer, but one that silently
-  works through hundreds of queued fragments gets a FAIL. The alternative is a limit that grows with
-  the number of cuts, which would make real hangs slower to find and shrink.
 - **Should a calm run read the sample as a file?** The spec starts from a filter that works on a
   file, but here calm runs use a pipe too. So a filter that's wrong on every pipe, such as one that
   takes the size from `fstat`, has that as its calm answer and passes. A calm run from a file would
@@ -30,6 +23,10 @@
 7. No calm run is split inside a valid character, between CR and LF, or inside a line of at most
    65,536 bytes.
 8. A command whose first calm runs all fail with a complaint never gets a PASS.
+9. By default, my command isn't called hung for needing one more calm run's time for each cut that
+   it has read, up to 30 s.
+10. A command that really hangs is always stopped.
+11. A `--timeout` that I give is the limit that's used.
 
 ## Other rules
 - Once the reader has left, any exit code is fair, even 0.
@@ -45,9 +42,16 @@
   awkward run, printing more of the calm answer restarts that clock, as long as all of the output is
   right. No other printing does. The tester's own pauses and stalls don't count. If the tester is
   held up, as by Ctrl-Z, that counts for at most 100 ms each time, also in the length of a calm run.
+- The tester can only see whether the input pipe is empty, so input only counts as taken when it can
+  write more or pass a step. A command has one time limit for its last fragment and all that's left
+  to do. If it needs longer in every calm run, as a slow shell `read` loop may, the tester exits
+  with 2, and it needs a longer `--timeout`.
+- A cut or a pause at byte 0, such as a late start, takes no read, so the default limit doesn't grow
+  for it. Two steps at any other place count as two.
 - If a command leaves a fragment unread for the whole time limit, the schedule's steps no longer wait
-  for its reads, and it gets the time limit again. Each time the limit runs out, the pipe is also
-  topped up with whole lines of up to 4,096 bytes, and if any fit, the limit starts again.
+  for its reads, and it gets the time limit again, as far as that had grown. Each time the limit runs
+  out, the pipe is also topped up with whole lines of up to 4,096 bytes, and if any fit, the limit
+  starts again.
 - A line's size includes its line feed.
 - A schedule has at most 2,048 cuts. If there are more places, the seed picks among them, and "a
   byte at a time" covers only the start of the sample.

@@ -89,6 +89,25 @@ It cuts inside UTF-8 characters, between CR and LF, before the last byte, around
 every byte. Then come pauses, full pipes, hang-ups and random mixtures, which `--seed` varies. It
 stops at the first failure. NOTES.md has the finer rules.
 
+## The time limit
+
+A command has hung once it goes for the time limit without taking input, printing more of the calm
+answer or finishing. Input only counts as taken when the tester can write more or pass a step. So if
+the calm runs need longer than the limit for their last piece, pipetest exits with 2.
+
+A `--timeout` that you give is the limit in every run, and never grows. Without one, a calm run has
+30 s, and an awkward run goes by the slowest of the first calm runs:
+
+- The limit starts at 2 s more than ten of that calm run.
+- It grows by the length of that calm run for each cut or pause that the command has been seen to
+  read up to in this run, and by 30 s at most. So a filter may queue its fragments, and work through
+  them afterward. A larger backlog needs a longer `--timeout`.
+- Steps that are still to come add nothing, and nor do those that were given up because the command
+  was overdue, which means that it left a fragment unread for the whole limit. Stalls, clogs and
+  hang-ups add nothing either. So an early hang is found sooner than one after many fragments.
+
+The rule is the same in the search, in shrinking and in replays.
+
 ## What's proved
 
 The verdict:
@@ -148,8 +167,7 @@ cuts, stalls and hang-ups land where the schedule says, and that no process is l
 
 Also only tested, there or on fake pipes in simulated time: that a clog leaves the right room, that a
 complaint is noticed, that a hang or a flood is noticed in time, that suspending the tester isn't
-taken for a hang or a slow command, and that the tester always finishes. For commands that read
-slowly, see the first question in NOTES.md.
+taken for a hang or a slow command, and that the tester always finishes.
 
 The choice of schedules, how small a shrunk case gets, that a saved case fails again, the checks on
 it, exit codes 2 and 3 and the wording of the report are only tested too. A PASS means that these

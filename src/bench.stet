@@ -9,7 +9,7 @@ const extra_output_bytes = 65_536
 
 pub data Bench { baseline: Baseline, limits: Limits }
 
-// Without a `timeout` from the user, a hang is noticed much sooner than in a calm run.
+// Without a `timeout` from the user, an early hang is noticed much sooner than in a calm run.
 pub fn Bench.new(take baseline: Baseline, timeout: Duration?) -> Bench {
   // The user's time limit is kept, and the right answer is never too much.
   claim if timeout is some(time) { result.limits.time == time }
@@ -18,6 +18,7 @@ pub fn Bench.new(take baseline: Baseline, timeout: Duration?) -> Bench {
 
   limits = Limits {
     time: timeout else (2s + baseline.slowest * 10),
+    time_per_stop: if timeout is none { baseline.slowest } else { 0s },
     output_bytes: baseline.answer.output.size + extra_output_bytes,
   }
 

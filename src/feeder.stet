@@ -11,6 +11,7 @@ import ./schedule { Step, Stop }
 pub type Feeder {
   pub readonly pipe: Pipe,
   pub readonly busy_until: MonotonicTime,  // when it last made progress, or when its pause ends
+  pub readonly stops_read: Size = 0,       // how many the command has been seen to read up to
   stops: List<Stop>,                       // those still to come, with the next one last
   sent: Size = 0,
   piece_end: Size = 0,  // where the latest piece ends
@@ -120,6 +121,9 @@ fn Feeder.step(edit self, sample: [u8], now: MonotonicTime, is_overdue: Bool) ->
 
   if @stops.last() is some(stop) and stop.at == @sent {
     if @waits_for_reads and @pipe.has_unread_bytes() { return false }
+
+    // A stop at the very start, or one that's been given up, is passed without any read.
+    if @waits_for_reads and stop.at > 0 { @stops_read += 1 }
     @busy_until = now + stop.pause
     _ = @stops.pop()
   } else if @sent == sample.size {

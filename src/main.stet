@@ -28,8 +28,10 @@ data Options {
   mixtures: MixtureCount = 8,  // how many random schedules to try after the planned ones
   seed: u64 = 1,               // picks among the possible schedules
   shrink_tries: Size = 300,    // how many smaller schedules to try at most
-  // how long the command may take to read a fragment, print more of the calm answer or finish (by
-  // default 30s in a calm run, and 2s more than ten calm runs take in an awkward one)
+  // how long the command may take to read a fragment, print more of the calm answer or finish. A
+  // limit that you give never grows. By default it's 30s in a calm run. In an awkward one it starts
+  // at 2s more than ten of the slowest calm run, and grows by that run's length for each cut or
+  // pause that the command has read up to, by 30s at most
   timeout: Timeout?,
   max_output: Mebibytes = usual_max_output,  // how much a calm run may print, in MiB
   command: cli.Setting,                      // the filter to test

@@ -156,9 +156,10 @@ fn Streams.serve(
   // output, and the command can't be offered more.
   claim if succeeds and result is :hung {
     any Clock.monotonic() returned now {
-      now - @input.busy_until >= limits.time
-        and now - @output.busy_until >= limits.time
-        and now - @progress.at >= limits.time
+      limit = limits.time_after(@input.stops_read)
+      now - @input.busy_until >= limit
+        and now - @output.busy_until >= limit
+        and now - @progress.at >= limit
     }
   }
 
@@ -174,11 +175,13 @@ fn Streams.serve(
   }
 
   // Until then, the schedule's cuts hold.
-  claim before Feeder.offer_more(feeder, _, now) { now - feeder.busy_until >= limits.time }
+  claim before Feeder.offer_more(feeder, _, now) {
+    now - feeder.busy_until >= limits.time_after(feeder.stops_read)
+  }
 
   // Once the time is up, it only goes on waiting if the command was given another chance.
-  claim before Streams.wait_for_output(_) {
-    (last Watchdog.look returned idle and idle < limits.time)
+  claim before Streams.wait_for_output(waiting) {
+    (last Watchdog.look returned idle and idle < limits.time_after(waiting.input.stops_read))
       or last Feeder.offer_more returned true
   }
 
@@ -196,7 +199,8 @@ fn Streams.serve(
     // progress, or a command that prints forever would never be stopped.
     @progress.note(@output.received, answer, now)
     idle = @timer.look(now, max(max(@input.busy_until, @output.busy_until), @progress.at))
-    if idle >= limits.time and not @input.offer_more(sample, now) { return :hung }
+    is_overdue = idle >= limits.time_after(@input.stops_read)
+    if is_overdue and not @input.offer_more(sample, now) { return :hung }
 
     // Nothing announces that a pipe has been emptied, so the loop looks again soon after a write,
     // and less often as time passes. That's how it notices an exit too, since a wait for the child

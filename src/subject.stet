@@ -2,9 +2,19 @@
 import ./schedule { Step }
 import ./verdict { Run }
 
-// A run has hung once the command has gone for `time` without taking input, printing more of the
-// calm answer or finishing.
-pub data Limits { time: Duration, output_bytes: Size } where time > 0s
+const max_growth = 30s
+
+pub data Limits {
+  time: Duration,                // what the time limit starts at
+  time_per_stop: Duration = 0s,  // what it grows by for each cut or pause that's been read up to
+  output_bytes: Size,
+} where time > 0s and time_per_stop >= 0s
+
+// A run has hung once the command has gone for this long without taking input, printing more of the
+// calm answer or finishing. It may have queued its fragments, and still have them all to work on.
+pub fn Limits.time_after(self, stops_read: Size) -> Duration {
+  @time + min(@time_per_stop * stops_read, max_growth)
+}
 
 pub port Subject {
   // Runs the command once on the sample. `answer` is the calm output, or empty in a calm run.
