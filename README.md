@@ -137,15 +137,21 @@ The input:
   offered once it's overdue. Each write offers all up to the piece's end or the schedule's next step,
   and one of over 4,096 bytes only begins a piece if the pipe was seen to be empty.
 
+The time limit of an awkward run:
+- It's the `--timeout` that's given, or else is worked out as "The time limit" says, from the slowest
+  of the first calm runs. The search, shrinking and replays all have the same rule.
+- It grows for each cut or pause past byte 0 that's passed before the command has been overdue, and
+  for nothing else. Those are only passed once the pipe was seen to be empty.
+
 The output, and the end of a run:
 - The reader throws away just as many bytes as the tester wrote to clog the pipe. A run's output is
   all that was read after those, and nothing else. No read goes past a stall, or is made during one.
 - A run's exit code or signal is the one that the system gave, and it only has one once the output
   has ended or the reader has left.
-- A run is only called hung once the time limit has passed since the last write, cut, pause, stall
-  or hang-up, and since the last output that was counted as progress. More of the calm answer is
-  always counted, and each count uses up some of that answer. Apart from the first, each extra
-  chance that an overdue command gets uses up some input or a step.
+- A run is only called hung once the time limit, as far as it has grown, has passed since the last
+  write, cut, pause, stall or hang-up, and since the last output that was counted as progress. More
+  of the calm answer is always counted, and each count uses up some of that answer. Apart from the
+  first, each extra chance that an overdue command gets uses up some input or a step.
 - After a run, the tester goes on killing until the system lists no children but those that it had
   before the run, which it spares. If that takes too long, there's no verdict.
 - A run makes no blocking read or write on the command's pipes, and only waits for a command that's

@@ -12,9 +12,27 @@ pub data Bench { baseline: Baseline, limits: Limits }
 // Without a `timeout` from the user, an early hang is noticed much sooner than in a calm run.
 pub fn Bench.new(take baseline: Baseline, timeout: Duration?) -> Bench {
   // The user's time limit is kept, and the right answer is never too much.
-  claim if timeout is some(time) { result.limits.time == time }
+  claim if timeout is some(time) {
+    every stops: Size { result.limits.time_after(stops) == time }
+  }
+
   claim result.limits.output_bytes >= result.baseline.answer.output.size
   claim result.baseline.answer == (old baseline).answer
+
+  // The default allows for ten calm runs, and one more for each cut or pause that's been read.
+  spec calm_run = (old baseline).slowest
+  claim if timeout is none {
+    every stops: Size {
+      result.limits.time_after(stops) == 2s + calm_run * 10 + min(calm_run * stops, 30s)
+    }
+  }
+
+  // The harm: a command is called hung for working through its fragments.
+  claim every cuts: Size {
+    if timeout is none and calm_run * (cuts + 1) <= 30s {
+      result.limits.time_after(cuts) > calm_run * (cuts + 1)
+    }
+  }
 
   limits = Limits {
     time: timeout else (2s + baseline.slowest * 10),

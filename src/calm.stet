@@ -25,6 +25,12 @@ pub fn record(runs: RunCount, limits: Limits) -> Baseline {
       and every subject.run(_, _) returned run { gives(run, result.answer) }
   }
 
+  // The waits and the time limit of the awkward runs go by the slowest of these.
+  claim if succeeds {
+    (every subject.run(_, _) returned run { run.elapsed <= result.slowest })
+      and any subject.run(_, _) returned run { run.elapsed == result.slowest }
+  }
+
   // There's only an answer if the command has worked at least once.
   claim if succeeds {
     any subject.run(_, _) returned run { run.ending == :exited(0) or run.error_tail.is_empty() }

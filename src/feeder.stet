@@ -26,7 +26,7 @@ pub type Feeder {
 pub fn Feeder.open(steps: [Step]) -> Feeder {
   claim if succeeds { is_permutation(result.stops, schedule.input_stops(steps)) }
   claim if succeeds {
-    result.sent == 0 and result.waits_for_reads and not result.is_closed
+    result.sent == 0 and result.stops_read == 0 and result.waits_for_reads and not result.is_closed
   }
 
   stops = schedule.input_stops(steps).sorted_by(stop => -stop.at)
@@ -94,6 +94,13 @@ fn Feeder.step(edit self, sample: [u8], now: MonotonicTime, is_overdue: Bool) ->
 
   claim @waits_for_reads == old @waits_for_reads
 
+  // A stop counts as read when it's passed, unless it's at the very start or has been given up.
+  claim @stops_read
+    == old @stops_read + if @stops != old @stops and @sent > 0 and @waits_for_reads { 1 } else { 0 }
+
+  // The harm: a command that isn't reading gets more time.
+  claim if @stops_read > old @stops_read { Pipe.has_unread_bytes returned false }
+
   // Input restarts the time limit, and apart from a stop, nothing else here does.
   claim @busy_until == old @busy_until or @sent > old @sent or @stops != old @stops
   claim if @sent > old @sent { @busy_until == now }
@@ -121,8 +128,6 @@ fn Feeder.step(edit self, sample: [u8], now: MonotonicTime, is_overdue: Bool) ->
 
   if @stops.last() is some(stop) and stop.at == @sent {
     if @waits_for_reads and @pipe.has_unread_bytes() { return false }
-
-    // A stop at the very start, or one that's been given up, is passed without any read.
     if @waits_for_reads and stop.at > 0 { @stops_read += 1 }
     @busy_until = now + stop.pause
     _ = @stops.pop()
@@ -161,6 +166,7 @@ pub fn Feeder.offer_more(edit self, sample: [u8], now: MonotonicTime) -> Bool {
     result == ((old @waits_for_reads and not old @is_closed) or @has_moved_on_from(old self))
   }
 
+  claim @stops_read == old @stops_read
   claim if succeeds and result { not @waits_for_reads }
   claim if succeeds and not result { @busy_until == old @busy_until }
 

@@ -30,8 +30,10 @@ pub fn run(rig: Bench, trials: [Trial], effort: Effort) -> Finding? {
     every trial in trials { Bench.attempt(steps: trial.steps) returned none }
   }
 
-  // They're all judged by the same calm answer.
-  claim before Bench.attempt(used, _) { used.baseline.answer == rig.baseline.answer }
+  // Trials, replays and tries at shrinking all have the same calm answer and the same limits.
+  claim before Bench.attempt(used, _) {
+    used.baseline.answer == rig.baseline.answer and used.limits == rig.limits
+  }
 
   // It only blames a schedule after further calm runs, and never if one of those disagrees.
   claim if succeeds and result is not none { Baseline.recheck returned _ }

@@ -13,6 +13,9 @@ pub data Limits {
 // A run has hung once the command has gone for this long without taking input, printing more of the
 // calm answer or finishing. It may have queued its fragments, and still have them all to work on.
 pub fn Limits.time_after(self, stops_read: Size) -> Duration {
+  // The harm: enough fragments put off a hang for good.
+  claim @time <= result <= @time + 30s
+
   @time + min(@time_per_stop * stops_read, max_growth)
 }
 
