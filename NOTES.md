@@ -53,6 +53,8 @@
   out, the pipe is also topped up with whole lines of up to 4,096 bytes, and if any fit, the limit
   starts again.
 - A line's size includes its line feed.
+- A late start and a full pipe last for `--pause` and two of the slowest calm run, so that a slow
+  starter meets them.
 - A schedule has at most 2,048 cuts. If there are more places, the seed picks among them, and "a
   byte at a time" covers only the start of the sample.
 - If every calm run hangs, dies of the same signal or prints more than `--max-output`, there's no

@@ -175,6 +175,6 @@ Also only tested, there or on fake pipes in simulated time: that a clog leaves t
 complaint is noticed, that a hang or a flood is noticed in time, that suspending the tester isn't
 taken for a hang or a slow command, and that the tester always finishes.
 
-The choice of schedules, how small a shrunk case gets, that a saved case fails again, the checks on
-it, exit codes 2 and 3 and the wording of the report are only tested too. A PASS means that these
-schedules found no fault, and not that none could.
+The choice of schedules, that a slow starter meets their waits, how small a shrunk case gets, that a
+saved case fails again, the checks on it, exit codes 2 and 3 and the wording of the report are only
+tested too. A PASS means that these schedules found no fault, and not that none could.

@@ -140,6 +140,9 @@ fn Options.calm_limits(self) -> Limits {
 }
 
 fn Options.planned_trials(self, sample: [u8], baseline: Baseline) -> List<Trial> {
+  // A late start and a full pipe have to outlast a slow starter.
+  claim before plan.trials(_, _, given) { given.long_pause == (@pause + baseline.slowest * 2).ms() }
+
   settings = plan.Settings {
     pause: @pause.ms(),
     long_pause: (@pause + baseline.slowest * 2).ms(),

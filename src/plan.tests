@@ -29,6 +29,14 @@ test "the output is stalled midway only if the rest of it would fill the pipe" {
     == [:stall(100_000, 300)]
 }
 
+test "a late start and a pipe that starts full last for the long pause" {
+  sample = "a".repeat(5000)
+  expect steps_of("a late start", sample) == [:pause(0, 300)]
+  expect steps_of("a full output pipe", sample) == [:clog(0, 300)]
+  expect steps_of("a nearly full output pipe", sample) == [:clog(4096, 300)]
+  expect steps_of("a reader that leaves a full pipe", sample) == [:clog(0, 300), :hang_up(0)]
+}
+
 test "the seed decides the mixtures" {
   sample = "some text\n".repeat(50)
   expect trials(sample, 500, usual) == trials(sample, 500, usual)

@@ -164,6 +164,15 @@ def is_slow_on_each_read():
         os.write(1, chunk)
 
 
+def starts_slowly_and_logs_a_full_pipe():
+    time.sleep(0.3)
+    if not select.select([], [1], [], 0)[1]:
+        with open("seen", "w") as log:
+            print("full", file=log)
+    for chunk in chunks():
+        os.write(1, chunk)
+
+
 def works_through_a_backlog():
     for chunk in list(chunks()):
         time.sleep(0.1)
