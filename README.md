@@ -137,11 +137,12 @@ The input:
   offered once it's overdue. Each write offers all up to the piece's end or the schedule's next step,
   and one of over 4,096 bytes only begins a piece if the pipe was seen to be empty.
 
-The time limit of an awkward run:
-- It's the `--timeout` that's given, or else is worked out as "The time limit" says, from the slowest
-  of the first calm runs. The search, shrinking and replays all have the same rule.
-- It grows for each cut or pause past byte 0 that's passed before the command has been overdue, and
-  for nothing else. Those are only passed once the pipe was seen to be empty.
+The time limit:
+- In every run it's the `--timeout` that's given. Without one, it's 30 s in a calm run, and in an
+  awkward one it's worked out as "The time limit" says, from the slowest of the first calm runs. The
+  search, shrinking and replays all have the same rule.
+- A limit that grows does so for each cut or pause past byte 0 that's passed before the command has
+  been overdue, and for nothing else. Those are only passed once the pipe was seen to be empty.
 
 The output, and the end of a run:
 - The reader throws away just as many bytes as the tester wrote to clog the pipe. A run's output is

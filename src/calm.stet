@@ -19,7 +19,8 @@ pub data Unstable { first: Run, later: Run }
 pub data Complaint { exit_code: Int, error_tail: List<u8> }
 
 pub fn record(runs: RunCount, limits: Limits) -> Baseline {
-  claim before subject.run(steps, _) { steps.is_empty() }
+  claim before subject.run(steps, given) { steps.is_empty() and given == limits }
+  claim if succeeds { result.limits == limits }
   claim if succeeds {
     subject.run.calls.size == runs
       and every subject.run(_, _) returned run { gives(run, result.answer) }
@@ -74,7 +75,7 @@ pub fn record(runs: RunCount, limits: Limits) -> Baseline {
 // Makes more calm runs, and fails with `Unstable` unless they still agree.
 pub fn Baseline.recheck(self, runs: Size) {
   proved require runs >= 1
-  claim before subject.run(steps, _) { steps.is_empty() }
+  claim before subject.run(steps, given) { steps.is_empty() and given == @limits }
   claim if succeeds {
     subject.run.calls.size == runs and every subject.run(_, _) returned run { gives(run, @answer) }
   }

@@ -91,6 +91,11 @@ fn test_command(options: Options) -> Status {
 
   claim before search.run(rig, _, _) { Bench.new returned rig }
 
+  // A calm run has the user's time limit, or else 30 s.
+  claim before calm.record(_, limits) {
+    every stops: Size { limits.time_after(stops) == (options.timeout else 30s) }
+  }
+
   // What's saved is the case that was found.
   claim before Options.save_case(_, case) {
     any search.run returned some(finding) { case.steps == finding.failure.steps }

@@ -1,4 +1,5 @@
 // These tests run the real main on a simulated machine. The scripts in test/ use real commands.
+import exec { Script }
 import server/scenarios { CommandResult, read_file, run_command }
 
 fn with_tool(scene: fn()) {
@@ -32,5 +33,15 @@ test "a case that can't be replayed exits with 2, before the command is run" wit
     expect run_command("-i in --replay x cat").exit_code == 2
     expect run_command("-i in --replay in cat").stderr.contains("the case isn't valid")
     expect run_command("-i in --replay x --save y cat").stderr.contains("can't be used together")
+  })
+}
+
+test "a calm run has 30 s by default" with scenarios {
+  with_tool(() => {
+    Exec.register("filter", Script { steps: [:read_to_end, :sleep(30.1s)] })
+    expect run_command("-i in --runs 2 filter") == CommandResult {
+      exit_code: 2,
+      stderr: "pipetest: even in calm runs, the command doesn't finish within --timeout (30s)\n",
+    }
   })
 }
