@@ -1,14 +1,7 @@
 # Notes
 
 ## Open questions about the spec
-- **Should a calm run read the sample as a file?** The spec starts from a filter that works on a
-  file, but here calm runs use a pipe too. So a filter that's wrong on every pipe, such as one that
-  takes the size from `fstat`, has that as its calm answer and passes. A calm run from a file would
-  catch it, but would give a fault with no steps to save.
-- **What if a command doesn't finish a piece of a large sample within the time limit?** It may only
-  be slow, so here it's offered more, in smaller pieces than README.md gives, which moves the later
-  splits. Rule 7 still holds, so that only works with lines of up to 4,096 bytes. With longer ones
-  the run is called hung, and a slow command needs a longer `--timeout`.
+None.
 
 ## Rules that must always hold
 1. My command gets exactly the bytes of my sample, in order, however they're cut.
@@ -25,10 +18,12 @@
 8. A command whose first calm runs all fail with a complaint never gets a PASS.
 9. By default, my command isn't called hung for needing one more calm run's time for each cut that
    it has read, up to 30 s.
-10. A command that really hangs is always stopped.
+10. A command that really hangs never passes, and is always stopped.
 11. A `--timeout` that I give is the limit that's used.
 
 ## Other rules
+- Calm runs use a pipe, and never a file, on which sound commands such as `wc` and `gzip` answer
+  differently. So a filter that's wrong on every pipe can pass.
 - Once the reader has left, any exit code is fair, even 0.
 - A run is over when the command has exited and its output has ended, so a process that it leaves
   behind may finish the answer. Any that remain then are killed, even daemons.
@@ -48,10 +43,11 @@
   with 2, and it needs a longer `--timeout`.
 - A cut or a pause at byte 0, such as a late start, takes no read, so the default limit doesn't grow
   for it. Two steps at any other place count as two.
-- If a command leaves a fragment unread for the whole time limit, the schedule's steps no longer wait
-  for its reads, and it gets the time limit again, as far as that had grown. Each time the limit runs
-  out, the pipe is also topped up with whole lines of up to 4,096 bytes, and if any fit, the limit
-  starts again.
+- If a command leaves a fragment unread for the whole time limit, the schedule's steps no longer
+  wait for its reads, and it gets the time limit again, as far as that had grown. Each time the
+  limit runs out, the pipe is also topped up with whole lines of up to 4,096 bytes, and if any fit,
+  the limit starts again. Those smaller pieces move the later splits. A longer line isn't split for
+  this (rule 7), so a slow reader of those needs a longer `--timeout`.
 - A line's size includes its line feed.
 - A late start and a full pipe last for `--pause` and two of the slowest calm run, so that a slow
   starter meets them.

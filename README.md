@@ -69,8 +69,16 @@ the last part of a larger one. Every other piece ends just after the last line f
 bytes. If they have none, it ends at the last place that's neither inside a valid UTF-8 character nor
 between CR and LF. An awkward run has the same splits, and its own steps as well.
 
-One limit remains: a filter that breaks even at a calm split has that in its calm answer, and may
-pass. If yours needs several lines or a longer one in each read, try a sample that fits in one piece.
+A filter that breaks even at a calm split has that in its calm answer, and may pass. If yours needs
+several lines or a longer one in each read, try a sample that fits in one piece.
+
+A filter that's wrong on every pipe can pass too, such as one that takes its input's size from
+`fstat`. Calm runs don't use a file, because sound commands such as `wc` and `gzip` answer
+differently on one. So compare the two answers by hand, with your filter in place of `sort`:
+
+    sort < /tmp/sample.txt > /tmp/from-file; echo "exit code $?"
+    cat /tmp/sample.txt | sort > /tmp/from-pipe; echo "exit code $?"
+    cmp /tmp/from-file /tmp/from-pipe
 
 ## Schedules
 
@@ -107,6 +115,11 @@ A `--timeout` that you give is the limit in every run, and never grows. Without 
   hang-ups add nothing either. So an early hang is found sooner than one after many fragments.
 
 The rule is the same in the search, in shrinking and in replays.
+
+A command that doesn't finish a piece of a large sample within the limit may only be slow. So it's
+offered smaller pieces of whole lines, and the limit starts again if any fit. That only works for
+lines of up to 4,096 bytes, since a calm run won't split a longer one to make it fit. A slow reader
+of longer lines needs a longer `--timeout`.
 
 ## What's proved
 

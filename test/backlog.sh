@@ -1,5 +1,5 @@
 #!/bin/sh
-# A sound filter that queues its input, and silently works through the fragments, isn't said to hang.
+# A sound filter that queues its input, and silently works through the fragments, passes.
 set -eu
 . "$(dirname "$0")/helpers.sh"
 

@@ -173,6 +173,13 @@ def starts_slowly_and_logs_a_full_pipe():
         os.write(1, chunk)
 
 
+def is_slow_on_its_first_pipeful():
+    for _ in range(16):
+        os.write(1, os.read(0, 4096))
+        time.sleep(0.2)
+    os.write(1, read_all())
+
+
 def works_through_a_backlog():
     for chunk in list(chunks()):
         time.sleep(0.1)

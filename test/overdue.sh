@@ -17,3 +17,13 @@ expect_exit 0 -i lines --runs 2 --timeout 1s --replay case "$python" -S "$filter
 expect_text out '2 calm runs agree: 150,000 bytes of output'
 expect_text written 65500
 ! grep -v '00$' written || fail "the input stopped inside a line"
+
+# It takes over three time limits for the first piece. Lines of 4,096 bytes still fit in behind that.
+seq -f '%04095g' 40 > lines
+write_case lines '{"cut":1}'
+expect_exit 0 -i lines --runs 2 --timeout 1s --replay case "$python" -S "$filters" is_slow_on_its_first_pipeful
+
+# Longer ones aren't split to fit, so there's no calm answer.
+seq -f '%04096g' 40 > lines
+expect_exit 2 -i lines --runs 2 --timeout 1s "$python" -S "$filters" is_slow_on_its_first_pipeful
+expect_text err "doesn't finish within --timeout"
