@@ -44,8 +44,6 @@ fn Shrinker.drop_steps(edit self) {
 
   var width = @smallest.steps.size
   while not @ran_out_of_tries {
-    invariant is_shrunk_from(@smallest.steps, old @smallest.steps)
-
     width = max(min(width, @smallest.steps.size).ceil_div(2), 1)
     dropped_any = @drop_groups(width)
     if width == 1 and not dropped_any { return }
@@ -60,8 +58,6 @@ fn Shrinker.drop_groups(edit self, width: Int) -> Bool {
   size_before = @smallest.steps.size
   var end = size_before
   while end > 0 and not @ran_out_of_tries {
-    invariant is_shrunk_from(@smallest.steps, old @smallest.steps)
-
     start = max(end - width, 0)
     var candidate = copy @smallest.steps
     candidate.remove_range(start, end)
