@@ -8,7 +8,8 @@ None.
 2. My command isn't blamed for dying of a broken pipe after the reader left.
 3. A wrong or partial answer on an open pipe never passes, even if my command reports success. Nor
    does a hang.
-4. If my command's calm runs disagree, it's called unstable, and no schedule is blamed.
+4. If my command's calm runs disagree on my sample, or between the replays of a smaller one, it's
+   called unstable, and no schedule is blamed.
 5. The case that I'm shown really failed, is no larger than the one first found, and replays as it
    was saved.
 6. The tester never deadlocks, whatever my command does with its streams, and leaves none of its
@@ -20,6 +21,11 @@ None.
    it has read, up to 30 s.
 10. A command that really hangs never passes, and is always stopped.
 11. A `--timeout` that I give is the limit that's used.
+12. With `--shrink-sample`, the small case really failed against calm runs of its own sample, and
+    its file alone replays those same bytes and steps.
+13. Its sample is only whole lines of mine, in order, and each cut or pause still follows the same
+    byte.
+14. A smaller sample that's passed over never costs me the failure that was found.
 
 ## Other rules
 - Calm runs use a pipe, and never a file, on which sound commands such as `wc` and `gzip` answer
@@ -66,10 +72,23 @@ None.
   way, so a command that only drifts during shrinking still ends as UNSTABLE, after that line.
 - A smaller schedule is kept if it fails twice in a row, with any fault. A wait isn't shrunk below
   10 ms or the length of a calm run, and is then doubled as a margin.
-- `--replay` records new calm runs, tries the case up to `--runs` times and doesn't shrink it. It
-  refuses a case that was saved for another sample.
+- The sample is shrunk after the schedule has been shrunk and replayed, unless `--shrink-tries` is 0
+  or none of the first replays failed. Even then it's listed, and saved in the case.
+- Each smaller sample that's run takes one try, even if it's passed over. One that would leave no
+  line or no step isn't run. If no line goes, the case isn't replayed again.
+- A smaller sample whose calm runs all hang, die, flood or complain is passed over. If the tester
+  itself can't go on, as when it can't start the command, it still exits with 2.
+- The report lists ten lines of the sample at most, and 100 bytes of each. Line numbers and the
+  number in `and 3 more` have no commas, as in the rest of the report.
+- `--replay` records new calm runs, tries the case up to `--runs` times and doesn't shrink its
+  schedule. It refuses a case that was saved for another sample.
+- A case has exactly one of `sample_sha256` and `sample_base64`, and neither can be null. The base64
+  has to be standard and padded, with no line breaks.
 - The replay line that's printed repeats `--timeout` and `--max-output`. It's for a POSIX shell,
   and has `printf` spell any bytes that a terminal wouldn't show.
 - `--save` only writes on a FAIL, and replaces any file there but the sample. A file that holds the
   same bytes counts as the sample, unless it's empty.
-- The sample, the calm answer and a few awkward outputs are held in memory.
+- `--save` only goes with `--replay` under `--shrink-sample`, and never replaces the replayed case.
+  A copy of that case is replaced, unless the case came through a pipe, and so has no name.
+- The sample, the calm answer and a few awkward outputs are held in memory. So are two smaller
+  samples, with their answers and lists of their lines, while the sample is shrunk.
