@@ -17,7 +17,7 @@ pub fn Bench.new(take baseline: Baseline, timeout: Duration?) -> Bench {
   }
 
   claim result.limits.output_bytes >= result.baseline.answer.output.size
-  claim result.baseline.answer == (old baseline).answer
+  claim result.baseline == old baseline
 
   // The default allows for ten calm runs, and one more for each cut or pause that's been read.
   spec calm_run = (old baseline).slowest
@@ -52,12 +52,12 @@ pub type Failure {
 
 pub fn Bench.attempt(self, steps: [Step]) -> Failure? {
   claim if succeeds { subject.run.calls.size == 1 }
-  claim before subject.run(_, limits, answer) {
-    limits == @limits and answer == @baseline.answer.output
+  claim before subject.run(sample, _, limits, answer) {
+    sample == @baseline.sample and limits == @limits and answer == @baseline.answer.output
   }
 
   claim if succeeds {
-    every subject.run(tried, _) returned run {
+    every subject.run(_, tried) returned run {
       tried == steps and result?.fault == verdict.judge(@baseline.answer, run)
     }
   }
@@ -75,7 +75,7 @@ pub fn Bench.attempt(self, steps: [Step]) -> Failure? {
     }
   }
 
-  run = subject.run(steps, @limits, @baseline.answer.output)
+  run = subject.run(@baseline.sample, steps, @limits, @baseline.answer.output)
   fault = try verdict.judge(@baseline.answer, run)
   Failure { steps: copy steps, run, fault }
 }

@@ -4,8 +4,9 @@ import ./verdict { Answer, Run }
 
 pub type RunCount = Int where 2 <= it <= 1000
 
-// Only `record` makes one, so to have a Baseline is to know that the calm runs agreed.
+// Only `record` makes one, so to have a Baseline is to know that its sample's calm runs agreed.
 pub type Baseline {
+  pub readonly sample: List<u8>,
   pub readonly answer: Answer,
   pub readonly error_tail: List<u8>,
   pub readonly slowest: Duration,
@@ -18,9 +19,12 @@ pub data Unstable { first: Run, later: Run }
 // Every calm run wrote to standard error, and failed in the same way.
 pub data Complaint { exit_code: Int, error_tail: List<u8> }
 
-pub fn record(runs: RunCount, limits: Limits) -> Baseline {
-  claim before subject.run(steps, given) { steps.is_empty() and given == limits }
-  claim if succeeds { result.limits == limits }
+pub fn record(take sample: List<u8>, runs: RunCount, limits: Limits) -> Baseline {
+  claim before subject.run(fed, steps, given) {
+    fed == old sample and steps.is_empty() and given == limits
+  }
+
+  claim if succeeds { result.sample == old sample and result.limits == limits }
   claim if succeeds {
     subject.run.calls.size == runs
       and every subject.run(_, _) returned run { gives(run, result.answer) }
@@ -44,10 +48,10 @@ pub fn record(runs: RunCount, limits: Limits) -> Baseline {
     }
   }
 
-  first = subject.run([], limits)
+  first = subject.run(sample, [], limits)
   var slowest = first.elapsed, always_complains = not first.error_tail.is_empty()
   for _ in 1..runs {
-    later = subject.run([], limits)
+    later = subject.run(sample, [], limits)
     if not agree(first, later) { fail Unstable { first, later } }
     slowest = max(slowest, later.elapsed)
     if later.error_tail.is_empty() { always_complains = false }
@@ -65,6 +69,7 @@ pub fn record(runs: RunCount, limits: Limits) -> Baseline {
   }
 
   Baseline {
+    sample,
     answer: Answer { output: first.output, exit_code },
     error_tail: first.error_tail,
     slowest,
@@ -75,13 +80,16 @@ pub fn record(runs: RunCount, limits: Limits) -> Baseline {
 // Makes more calm runs, and fails with `Unstable` unless they still agree.
 pub fn Baseline.recheck(self, runs: Size) {
   proved require runs >= 1
-  claim before subject.run(steps, given) { steps.is_empty() and given == @limits }
+  claim before subject.run(fed, steps, given) {
+    fed == @sample and steps.is_empty() and given == @limits
+  }
+
   claim if succeeds {
     subject.run.calls.size == runs and every subject.run(_, _) returned run { gives(run, @answer) }
   }
 
   for _ in 0..runs {
-    later = subject.run([], @limits)
+    later = subject.run(@sample, [], @limits)
     if later.output != @answer.output or later.ending != :exited(@answer.exit_code) {
       fail Unstable { first: @as_run(), later }
     }

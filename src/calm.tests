@@ -5,7 +5,7 @@ import ./verdict { Ending }
 const limits = Limits { time: 1s, output_bytes: 100 }
 
 fn record_of(runs: List<Run>) -> Baseline {
-  with Subject = Scripted { runs } { record(3, limits) }
+  with Subject = Scripted { runs } { record([], 3, limits) }
 }
 
 test "runs that agree give the answer, whatever they print on standard error" {

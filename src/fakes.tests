@@ -13,16 +13,21 @@ pub fn run_of(output: Str, ending: Ending = :exited(0)) -> Run {
 pub type Scripted { pub runs: List<Run>, pub count: Int = 0 }
 
 pub Scripted is Subject {
-  fn run(edit self, _steps: [Step], _limits: Limits, _answer: [u8]) -> Subject.run {
+  fn run(edit self, _sample: [u8], _steps: [Step], _limits: Limits, _answer: [u8]) -> Subject.run {
     @count += 1
     :finished(@runs[min(@count, @runs.size) - 1])
   }
 }
 
 // A bench whose calm answer is this output, with exit code 0.
-pub fn bench_for(output: Str, calm_run: Duration = 0s, timeout: Duration? = none) -> Bench {
+pub fn bench_for(
+  output: Str,
+  calm_run: Duration = 0s,
+  timeout: Duration? = none,
+  sample: Str = "a\nb\n",
+) -> Bench {
   with Subject = Scripted { runs: [Run { ..run_of(output), elapsed: calm_run }] } {
-    Bench.new(calm.record(2, Limits { time: 1s, output_bytes: 100 }), timeout)
+    Bench.new(calm.record(copy sample.bytes, 2, Limits { time: 1s, output_bytes: 100 }), timeout)
   }
 }
 
@@ -31,7 +36,7 @@ pub fn bench_for(output: Str, calm_run: Duration = 0s, timeout: Duration? = none
 pub type Fragile { pub needed: List<Step> }
 
 pub Fragile is Subject {
-  fn run(self, steps: [Step], _limits: Limits, _answer: [u8]) -> Subject.run {
+  fn run(self, _sample: [u8], steps: [Step], _limits: Limits, _answer: [u8]) -> Subject.run {
     breaks = @needed.all(wanted => steps.any(step => covers(step, wanted)))
     :finished(run_of(if breaks { "wrong" } else { "right" }))
   }

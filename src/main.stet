@@ -84,7 +84,7 @@ fn test_command(options: Options) -> Status {
   }
 
   // The command gets the sample that was read, and is judged by its own calm runs.
-  claim before Process.new(_, _, given) { io.Reader.read_all returned given }
+  claim before calm.record(given) { io.Reader.read_all returned given }
   claim before Bench.new(baseline, timeout) {
     calm.record returned baseline and timeout == options.timeout
   }
@@ -92,7 +92,7 @@ fn test_command(options: Options) -> Status {
   claim before search.run(rig, _, _) { Bench.new returned rig }
 
   // A calm run has the user's time limit, or else 30 s.
-  claim before calm.record(_, limits) {
+  claim before calm.record(_, _, limits) {
     every stops: Size { limits.time_after(stops) == (options.timeout else 30s) }
   }
 
@@ -109,15 +109,15 @@ fn test_command(options: Options) -> Status {
   var saved_steps: List<Step>? = none
   if options.replay is some(file) { saved_steps = saved.steps_for(sample, io.read(file.path())) }
 
-  with Subject = Process.new(options.command.setting(), options.arguments.texts(), sample) {
-    rig = Bench.new(calm.record(options.runs, options.calm_limits()), options.timeout)
+  with Subject = Process.new(options.command.setting(), options.arguments.texts()) {
+    rig = Bench.new(calm.record(sample, options.runs, options.calm_limits()), options.timeout)
     print(report.baseline(rig.baseline, options.runs))
 
     // A saved case is tried several times, in case it's intermittent, and isn't shrunk again.
     (trials, shrink_tries) = if saved_steps is some(steps) {
       (List.filled(options.runs, Trial { name: "the saved case", steps }), 0)
     } else {
-      (options.planned_trials(sample, rig.baseline), options.shrink_tries)
+      (options.planned_trials(rig.baseline), options.shrink_tries)
     }
 
     finding = search.run(rig, trials, search.Effort { replays: options.runs, shrink_tries }) else {
@@ -125,8 +125,8 @@ fn test_command(options: Options) -> Status {
       return :passed
     }
 
-    print(report.failed(finding, rig.baseline, sample))
-    options.save_case(saved.Case.new(sample, finding.failure.steps))
+    print(report.failed(finding, rig.baseline))
+    options.save_case(saved.Case.new(rig.baseline.sample, finding.failure.steps))
     :failed
   }
 }
@@ -144,7 +144,7 @@ fn Options.calm_limits(self) -> Limits {
   Limits { time: @timeout else calm_timeout, output_bytes: @max_output << 20 }
 }
 
-fn Options.planned_trials(self, sample: [u8], baseline: Baseline) -> List<Trial> {
+fn Options.planned_trials(self, baseline: Baseline) -> List<Trial> {
   // A late start and a full pipe have to outlast a slow starter.
   claim before plan.trials(_, _, given) { given.long_pause == (@pause + baseline.slowest * 2).ms() }
 
@@ -155,7 +155,7 @@ fn Options.planned_trials(self, sample: [u8], baseline: Baseline) -> List<Trial>
     seed: @seed,
   }
 
-  plan.trials(sample, baseline.answer.output.size, settings)
+  plan.trials(baseline.sample, baseline.answer.output.size, settings)
 }
 
 fn Options.save_case(self, case: saved.Case) {

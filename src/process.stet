@@ -12,21 +12,19 @@ import ./subject { CannotTest, Limits, Subject }
 import ./verdict { Ending, Run }
 import ./watchdog { Watchdog }
 
-pub type Process { command: Command, name: Text, pub readonly sample: [u8] }
+pub type Process { command: Command, name: Text }
 
-pub fn Process.new(program: Setting, arguments: [Text], sample: [u8]) -> Process {
-  claim if succeeds { result.sample == sample }
-
+pub fn Process.new(program: Setting, arguments: [Text]) -> Process {
   leftovers.adopt()
-  Process { command: exec.any_program(program, arguments), name: "{program}", sample }
+  Process { command: exec.any_program(program, arguments), name: "{program}" }
 }
 
 pub Process is Subject {
-  fn run(self, steps: [Step], limits: Limits, answer: [u8]) -> Subject.run {
+  fn run(self, sample: [u8], steps: [Step], limits: Limits, answer: [u8]) -> Subject.run {
     // The record is that of one run, made just as it was asked for.
     claim Process.run_once.calls.size <= 1
-    claim before Process.run_once(_, asked, given, expected) {
-      asked == steps and given == limits and expected == answer
+    claim before Process.run_once(_, fed, asked, given, expected) {
+      fed == sample and asked == steps and given == limits and expected == answer
     }
 
     claim if result is :finished(record) { Process.run_once returned record }
@@ -39,7 +37,7 @@ pub Process is Subject {
     claim before leftovers.kill(spared) { leftovers.bystanders returned spared }
 
     bystanders = leftovers.bystanders() catch e { return :failed(e.reason) }
-    outcome: Subject.run = (:finished(@run_once(steps, limits, answer))) catch e {
+    outcome: Subject.run = (:finished(@run_once(sample, steps, limits, answer))) catch e {
       :failed(e.reason)
     }
 
@@ -57,7 +55,7 @@ type Streams {
   timer: Watchdog,
 }
 
-fn Process.run_once(self, steps: [Step], limits: Limits, answer: [u8]) -> Run {
+fn Process.run_once(self, sample: [u8], steps: [Step], limits: Limits, answer: [u8]) -> Run {
   // A blocking read or write is how a tester would deadlock.
   claim Net.read never called and Net.write never called
   claim before exec.wait_for_end(_) { last Exec.has_ended returned true }
@@ -65,9 +63,9 @@ fn Process.run_once(self, steps: [Step], limits: Limits, answer: [u8]) -> Run {
   // The pipes are set up by this schedule, and only the sample and the filler go into them.
   claim before Feeder.open(given) { given == steps }
   claim before OutputReader.open(given) { given == steps }
-  claim before Feeder.advance(_, sample) { sample == @sample }
-  claim before Streams.serve(_, _, sample, given, expected) {
-    sample == @sample and given == limits and expected == answer
+  claim before Feeder.advance(_, fed) { fed == sample }
+  claim before Streams.serve(_, _, fed, given, expected) {
+    fed == sample and given == limits and expected == answer
   }
 
   claim never uses Net.write except [Feeder.advance, OutputReader.open]
@@ -102,10 +100,10 @@ fn Process.run_once(self, steps: [Step], limits: Limits, answer: [u8]) -> Run {
 
   // What's due at once is done before the command starts, so that the two can't race.
   started_at = Clock.monotonic()
-  streams.input.advance(@sample, started_at)
+  streams.input.advance(sample, started_at)
   streams.output.advance(started_at, command_has_exited: false)
   child = @start(streams)
-  ending = streams.serve(child, @sample, limits, answer)
+  ending = streams.serve(child, sample, limits, answer)
 
   Run {
     output: streams.output.received,

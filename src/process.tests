@@ -8,8 +8,8 @@ with Exec, Scripts = FakeExec.new(), Net = FakeStreams.new()
 
 fn run_script(script: List<ScriptStep>, steps: [Step] = [], sample: Str = "a\nb\n") -> Run {
   Exec.register("filter", Script { steps: script })
-  Process.new("filter", [], sample)
-    .run_once(steps, Limits { time: 1s, output_bytes: 100 }, answer: [])
+  Process.new("filter", [])
+    .run_once(sample, steps, Limits { time: 1s, output_bytes: 100 }, answer: [])
 }
 
 // A scripted command takes its input at once. This makes each write look unread for a while, and
@@ -76,7 +76,7 @@ test "in a calm run, printing doesn't put off a hang" {
 fn attempt_script(script: List<ScriptStep>, calm_output: Str) -> Failure? {
   rig = bench_for(calm_output)
   Exec.register("filter", Script { steps: script })
-  with Subject = Process.new("filter", [], "a\nb\n") { rig.attempt([:cut(1)]) }
+  with Subject = Process.new("filter", []) { rig.attempt([:cut(1)]) }
 }
 
 type Gap = Int where 0 <= it <= 1990
@@ -104,11 +104,11 @@ test "once it stops doing so it has just the time limit, whatever else it prints
 
 // Tries a command that reads its input up to the first "!", and is silent for `work` before it
 // prints "done".
-fn Bench.attempt_silent(self, steps: [Step], sample: Str, work: Duration) -> Failure? {
+fn Bench.attempt_silent(self, steps: [Step], work: Duration) -> Failure? {
   sim.set_max_delay(0ms)
   Exec.register("filter", Script { steps: [:read_to_end, :sleep(work), :stdout("done")] })
   with Net = SlowReader { delay: 0s, unread_until: Clock.monotonic() } {
-    with Subject = Process.new("filter", [], sample) { @attempt(steps) }
+    with Subject = Process.new("filter", []) { @attempt(steps) }
   }
 }
 
@@ -122,9 +122,9 @@ test "by default, a command may need a calm run's time for each cut that it has 
   cuts: CutCount,
 ) {
   calm_run = Duration.from_ms(ms)
-  rig = bench_for("done", calm_run)
+  rig = bench_for("done", calm_run, sample: "a".repeat(cuts + 1))
   work = calm_run * (cuts + 1)
-  expect rig.attempt_silent(a_byte_at_a_time(cuts), "a".repeat(cuts + 1), work) is none
+  expect rig.attempt_silent(a_byte_at_a_time(cuts), work) is none
 }
 
 type Place = Int where 0 <= it <= 6
@@ -155,7 +155,7 @@ test "a hang is found at a limit that only the cuts and pauses that were read ad
   due = if places.any(at => at > bytes_read) { limit * 2 } else { limit }
 
   sample = "a".repeat(bytes_read).pad_end(6, '!')
-  failure = bench_for("done", calm_run, timeout).attempt_silent(steps_of(drawn), sample, 1h)
+  failure = bench_for("done", calm_run, timeout, sample).attempt_silent(steps_of(drawn), 1h)
     else panic("it passed")
 
   // The schedule's own waits add a little, but less than a calm run would.
@@ -164,8 +164,8 @@ test "a hang is found at a limit that only the cuts and pauses that were read ad
 
 test "the limit grows by 30 s at most" {
   (cuts, growth) = each((42, 29.4s), (43, 30s), (2048, 30s))
-  rig = bench_for("done", 700ms)
-  failure = rig.attempt_silent(a_byte_at_a_time(cuts), "a".repeat(cuts), 1h) else panic("it passed")
+  rig = bench_for("done", 700ms, sample: "a".repeat(cuts))
+  failure = rig.attempt_silent(a_byte_at_a_time(cuts), 1h) else panic("it passed")
   expect failure.fault == :hung and failure.run.took(2s + 7s + growth)
 }
 
@@ -207,8 +207,8 @@ test "a process that was there before the run is left alone, however the run end
   Exec.orphans = before
   script: List<ScriptStep> = each([:read_to_end], [:sleep(1h)], [:stdout("x".repeat(101))])
   Exec.register("filter", Script { steps: script })
-  with Subject = Process.new("filter", [], "a\n") {
-    _ = subject.run([], Limits { time: 10ms, output_bytes: 100 })
+  with Subject = Process.new("filter", []) {
+    _ = subject.run("a\n", [], Limits { time: 10ms, output_bytes: 100 })
   }
 
   expect Exec.orphans.filter(other => other.is_running) == before.filter(other => other.is_running)

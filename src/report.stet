@@ -39,7 +39,7 @@ pub fn passed(runs: Int) -> List<Text> {
   ["PASS: no fault in {runs.with_noun("awkward run", "awkward runs")}."]
 }
 
-pub fn failed(finding: Finding, recorded: Baseline, sample: [u8]) -> List<Text> {
+pub fn failed(finding: Finding, recorded: Baseline) -> List<Text> {
   failure = finding.failure
   var lines: List<Text> = ["", "FAIL: {headline(failure)}."]
   lines += comparison("calm", recorded.as_run(), "awkward", failure.run)
@@ -48,7 +48,7 @@ pub fn failed(finding: Finding, recorded: Baseline, sample: [u8]) -> List<Text> 
   }
 
   lines.push("")
-  lines + case(finding, sample)
+  lines + case(finding, recorded.sample)
 }
 
 fn case(finding: Finding, sample: [u8]) -> List<Text> {

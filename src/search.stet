@@ -30,9 +30,11 @@ pub fn run(rig: Bench, trials: [Trial], effort: Effort) -> Finding? {
     every trial in trials { Bench.attempt(steps: trial.steps) returned none }
   }
 
-  // Trials, replays and tries at shrinking all have the same calm answer and the same limits.
+  // Trials, replays and tries at shrinking all have the same sample, calm answer and limits.
   claim before Bench.attempt(used, _) {
-    used.baseline.answer == rig.baseline.answer and used.limits == rig.limits
+    used.baseline.sample == rig.baseline.sample
+      and used.baseline.answer == rig.baseline.answer
+      and used.limits == rig.limits
   }
 
   // It only blames a schedule after further calm runs, and never if one of those disagrees.

@@ -20,8 +20,9 @@ pub fn Limits.time_after(self, stops_read: Size) -> Duration {
 }
 
 pub port Subject {
-  // Runs the command once on the sample. `answer` is the calm output, or empty in a calm run.
-  run(steps: [Step], limits: Limits, answer: [u8]) within forever -> finished(Run) | failed(Text)
+  // Runs the command once on a sample. `answer` is the calm output, or empty in a calm run.
+  run(sample: [u8], steps: [Step], limits: Limits, answer: [u8]) within forever
+    -> finished(Run) | failed(Text)
     // The reader only leaves where the schedule says, so a calm run is always on an open pipe.
     claim if result is :finished(record) and record.reader_left {
       steps.has(:hang_up(record.output.size))
@@ -31,11 +32,11 @@ pub port Subject {
 // The reason that there's no verdict. It's never the fault of a schedule.
 pub data CannotTest { reason: Text }
 
-pub fn run(steps: [Step], limits: Limits, answer: [u8] = []) -> Run {
+pub fn run(sample: [u8], steps: [Step], limits: Limits, answer: [u8] = []) -> Run {
   // Other claims count calls of this function, so each has to be one run of just that schedule.
   claim Subject.run.calls.size == 1
-  claim before Subject.run(asked, given, expected) {
-    asked == steps and given == limits and expected == answer
+  claim before Subject.run(fed, asked, given, expected) {
+    fed == sample and asked == steps and given == limits and expected == answer
   }
 
   claim if succeeds {
@@ -44,7 +45,7 @@ pub fn run(steps: [Step], limits: Limits, answer: [u8] = []) -> Run {
     Subject.run never returned :finished(_)
   }
 
-  match Subject.run(steps, limits, answer) {
+  match Subject.run(sample, steps, limits, answer) {
     :finished(finished) => finished
     :failed(reason) => fail CannotTest { reason }
     :timed_out | :canceled | :malformed => fail CannotTest { reason: "interrupted" }
