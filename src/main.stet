@@ -1,4 +1,4 @@
-// pipetest --input FILE [OPTIONS] COMMAND [ARGUMENT...]
+// pipetest [OPTIONS] COMMAND [ARGUMENT...]
 import cli
 import io
 import sockets
@@ -20,7 +20,7 @@ const usual_max_output = 256
 
 // Feeds a filter in awkward fragments, stalls its output and hangs up early.
 data Options {
-  input: cli.FileOrDash,       // the sample input
+  input: cli.FileOrDash?,      // the sample input, which is needed unless a replayed case holds it
   save: cli.File?,             // where to save a case that fails
   replay: cli.File?,           // try only this saved case
   runs: RunCount = 3,          // how many calm runs to record, and how many replays of a failure
@@ -36,7 +36,9 @@ data Options {
   max_output: Mebibytes = usual_max_output,  // how much a calm run may print, in MiB
   command: cli.Setting,                      // the filter to test
   arguments: cli.Rest,                       // its arguments
-} where save is none or replay is none, "--save and --replay can't be used together"
+}
+  where input is not none or replay is not none, "--input is needed",
+    save is none or replay is none, "--save and --replay can't be used together"
 
 Options is cli.Cli {
   input as "-i --input FILE"
@@ -77,14 +79,18 @@ fn test_command(options: Options) -> Status {
       and if options.replay is none {
         any plan.trials returned planned { planned == trials }
       } else {
-        any saved.steps_for returned steps {
-          every trial in trials { trial.steps == steps }
+        any saved.load returned replay {
+          every trial in trials { trial.steps == replay.steps }
         }
       }
   }
 
   // The command gets the sample that was read, and is judged by its own calm runs.
-  claim before calm.record(given) { io.Reader.read_all returned given }
+  claim before calm.record(given) {
+    (options.input is none or io.Reader.read_all returned given)
+      and (options.replay is none or any saved.load returned replay { replay.sample == given })
+  }
+
   claim before Bench.new(baseline, timeout) {
     calm.record returned baseline and timeout == options.timeout
   }
@@ -101,13 +107,10 @@ fn test_command(options: Options) -> Status {
     any search.run returned some(finding) { case.steps == finding.failure.steps }
   }
 
-  sample = io.reader_or_stdin(options.input.path()).read_all()
+  (sample, saved_steps) = options.read_inputs()
   if options.would_overwrite(sample) {
     fail CannotTest { reason: "--save would overwrite the sample" }
   }
-
-  var saved_steps: List<Step>? = none
-  if options.replay is some(file) { saved_steps = saved.steps_for(sample, io.read(file.path())) }
 
   with Subject = Process.new(options.command.setting(), options.arguments.texts()) {
     rig = Bench.new(calm.record(sample, options.runs, options.calm_limits()), options.timeout)
@@ -131,11 +134,20 @@ fn test_command(options: Options) -> Status {
   }
 }
 
+// Returns the sample, and the steps of the case to replay if there is one.
+fn Options.read_inputs(self) -> (List<u8>, List<Step>?) {
+  var given: List<u8>? = none
+  if @input is some(input) { given = io.reader_or_stdin(input.path()).read_all() }
+  file = @replay else return (given else panic("a search has an --input"), none)
+  saved.Replay { sample, steps } = saved.load(io.read(file.path()), given)
+  (sample, steps)
+}
+
 // A sample that came through a pipe has no name, so its file is also known by what it holds. An
 // empty file says nothing, and may well be a new one from mktemp.
 fn Options.would_overwrite(self, sample: [u8]) -> Bool {
   file = @save else return false
-  if @input.path() is some(input) and io.is_same_file(file.path(), input) { return true }
+  if @input?.path() is some(input) and io.is_same_file(file.path(), input) { return true }
   found = io.stat(file.path()) else return false
   found.kind is :file and 0 < found.size == sample.size and io.read(file.path()) == sample
 }
@@ -172,8 +184,9 @@ fn Options.save_case(self, case: saved.Case) {
 }
 
 fn Options.replay_line(self, case_file: cli.File) -> Text {
-  var line =
-    "pipetest --input={shell.quote(@input.text())} --replay={shell.quote(case_file.text())}"
+  var line = "pipetest"
+  if @input is some(input) { line.add(" --input={shell.quote(input.text())}") }
+  line.add(" --replay={shell.quote(case_file.text())}")
   if @timeout is some(limit) { line.add(" --timeout={limit}") }
   if @max_output != usual_max_output { line.add(" --max-output={@max_output}") }
   line.add(" -- {shell.quote(@command.text())}")

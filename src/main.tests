@@ -9,7 +9,8 @@ fn with_tool(scene: fn()) {
 test "a wrong command line or a missing sample exits with 2" with scenarios {
   with_tool(() => {
     expect run_command("--help").stdout.contains("usage")
-    expect run_command("cat").exit_code == 2
+    expect run_command("cat")
+      == CommandResult { exit_code: 2, stderr: "pipetest: --input is needed (see --help)\n" }
     expect run_command("-i in").exit_code == 2
     expect run_command("-i in --timeout 0s cat").exit_code == 2
     expect run_command("-i in --mixtures 10001 cat").exit_code == 2
