@@ -1,5 +1,5 @@
 // The calm runs, which say what the right answer is, or that there isn't one.
-import ./subject { CannotTest, Limits }
+import ./subject { Limits }
 import ./verdict { Answer, Run }
 
 pub type RunCount = Int where 2 <= it <= 1000
@@ -10,7 +10,7 @@ pub type Baseline {
   pub readonly answer: Answer,
   pub readonly error_tail: List<u8>,
   pub readonly slowest: Duration,
-  limits: Limits,
+  pub readonly limits: Limits,
 }
 
 // Two calm runs that disagree.
@@ -18,6 +18,9 @@ pub data Unstable { first: Run, later: Run }
 
 // Every calm run wrote to standard error, and failed in the same way.
 pub data Complaint { exit_code: Int, error_tail: List<u8> }
+
+// Every calm run hung, was killed or printed too much.
+pub data NoAnswer { reason: Text }
 
 pub fn record(take sample: List<u8>, runs: RunCount, limits: Limits) -> Baseline {
   claim before subject.run(fed, steps, given) {
@@ -109,6 +112,6 @@ fn agree(a: Run, b: Run) -> Bool {
   a.ending == b.ending and (a.ending is :hung | :overflowed or a.output == b.output)
 }
 
-fn no_answer(problem: Str) -> CannotTest {
-  CannotTest { reason: "even in calm runs, the command {problem}" }
+fn no_answer(problem: Str) -> NoAnswer {
+  NoAnswer { reason: "even in calm runs, the command {problem}" }
 }

@@ -23,12 +23,12 @@ test "one odd run makes the command unstable, wherever it comes" {
 }
 
 test "a command that never gives an answer can't be tested" {
-  expect record_of([run_of("", :killed(11))]) fails CannotTest {
+  expect record_of([run_of("", :killed(11))]) fails NoAnswer {
     reason: "even in calm runs, the command is killed by SIGSEGV",
   }
 
   ending: Ending = each(:hung, :overflowed)
-  expect record_of([run_of("a", ending), run_of("aa", ending)]) fails CannotTest { .. }
+  expect record_of([run_of("a", ending), run_of("aa", ending)]) fails NoAnswer { .. }
 }
 
 fn complaining(exit_code: Int, output: Str = "a") -> Run {

@@ -47,3 +47,21 @@ fn covers(step: Step, wanted: Step) -> Bool {
   least = wanted.wait() else return step == wanted
   step.wait() is some(ms) and ms >= least and step.with_wait(least) == wanted
 }
+
+// A bench for whichever command is in use.
+pub fn bench_of(sample: Str) -> Bench {
+  Bench.new(calm.record(copy sample.bytes, 2, Limits { time: 1s, output_bytes: 100 }), none)
+}
+
+// Copies its sample, unless that has each of the needed texts and is cut just after a "!".
+pub type Picky { pub needed: List<Text> = [] }
+
+pub Picky is Subject {
+  fn run(self, sample: [u8], steps: [Step], _limits: Limits, _answer: [u8]) -> Subject.run {
+    breaks = @needed.all(text => sample.contains(text))
+      and steps.any(step => step is :cut(at) and sample.get(at - 1) == '!')
+    :finished(
+      if breaks { run_of("wrong") } else { Run { output: copy sample, ending: :exited(0) } }
+    )
+  }
+}

@@ -5,7 +5,7 @@ import sockets
 import system
 import tasks
 import ./bench { Bench }
-import ./calm { Baseline, Complaint, RunCount, Unstable }
+import ./calm { Baseline, Complaint, NoAnswer, RunCount, Unstable }
 import ./plan { Trial }
 import ./process { Process }
 import ./report
@@ -218,8 +218,8 @@ fn main() -> u8 {
           io.print_error("pipetest: " + report.complaint(problem).join("\n"))
           Status.cannot_test.code
         }
-        CannotTest(problem) =>
-          io.report(Status.cannot_test.code, "pipetest: {system.unquoted_line(problem.reason)}")
+        CannotTest { reason } | NoAnswer { reason } =>
+          io.report(Status.cannot_test.code, "pipetest: {system.unquoted_line(reason)}")
         io.Error(problem) => io.report(Status.cannot_test.code, "pipetest: {problem}")
       }
     }
