@@ -92,7 +92,7 @@ pub fn Excerpt.drop_lines(edit self, first: Size, end: Size) {
   @steps = @steps.filter_map(step => moved(step, gap_start, gap_size))
 }
 
-fn size_of(lines: [Line]) -> Size { lines.sum(line => line.end - line.start) }
+pub fn size_of(lines: [Line]) -> Size { lines.sum(line => line.end - line.start) }
 
 fn moved(step: Step, gap_start: Size, gap_size: Size) -> Step? {
   match step {

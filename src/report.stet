@@ -3,13 +3,16 @@ import codec
 import ./bench { Failure }
 import ./calm { Baseline, Complaint, Unstable }
 import ./difference
+import ./excerpt { Line }
 import ./plan
 import ./schedule { Step }
-import ./search { Finding }
+import ./search { Finding, SmallFinding }
 import ./verdict { Ending, Run }
 
 const error_lines_shown = 3
 const steps_shown = 10
+const sample_lines_shown = 10
+const line_bytes_shown = 100
 
 pub fn baseline(recorded: Baseline, runs: Int) -> List<Text> {
   answer = recorded.answer
@@ -40,7 +43,17 @@ pub fn passed(runs: Int) -> List<Text> {
 }
 
 pub fn failed(finding: Finding, recorded: Baseline) -> List<Text> {
-  failure = finding.failure
+  fault(finding.failure, recorded) + case(finding, recorded.sample)
+}
+
+// `whole` is the sample that the user gave.
+pub fn failed_small(small: SmallFinding, whole: [u8]) -> List<Text> {
+  fault(small.finding.failure, small.baseline)
+    + sample_listing(whole, small.lines, small.lines_at_first)
+    + case(small.finding, small.baseline.sample)
+}
+
+fn fault(failure: Failure, recorded: Baseline) -> List<Text> {
   var lines: List<Text> = ["", "FAIL: {headline(failure)}."]
   lines += comparison("calm", recorded.as_run(), "awkward", failure.run)
   if failure.run.reader_left {
@@ -48,7 +61,31 @@ pub fn failed(finding: Finding, recorded: Baseline) -> List<Text> {
   }
 
   lines.push("")
-  lines + case(finding, recorded.sample)
+  lines
+}
+
+fn sample_listing(whole: [u8], kept: [Line], lines_at_first: Size) -> List<Text> {
+  origin: Text = if kept.size < lines_at_first {
+    ", down from {extent(lines_at_first, whole.size)}"
+  } else {
+    ""
+  }
+
+  var lines: List<Text> = ["The sample has {extent(kept.size, excerpt.size_of(kept))}{origin}:"]
+  for line in kept.first_items(sample_lines_shown) {
+    bytes = whole[line.start..line.end]
+    shown = codec.escape_bytes(bytes.first_items(line_bytes_shown))
+    lines.push(
+      "  line {line.number}: {shown}{if bytes.size > line_bytes_shown { "..." } else { "" }}"
+    )
+  }
+
+  if kept.size > sample_lines_shown { lines.push("  and {kept.size - sample_lines_shown} more") }
+  lines
+}
+
+fn extent(lines: Size, bytes: Size) -> Text {
+  "{lines.with_noun("line", "lines")} ({size_text(bytes)})"
 }
 
 fn case(finding: Finding, sample: [u8]) -> List<Text> {

@@ -1,8 +1,10 @@
 // Looks for a schedule that fails, makes sure that it's fair to blame it, and has it shrunk.
 import ./bench { Bench, Failure }
 import ./calm { Baseline, RunCount }
+import ./excerpt { Excerpt, Line }
 import ./plan { Trial }
 import ./shrink
+import ./shrink_sample
 
 // How many more calm runs have to agree before a failure that comes and goes is reported.
 const calm_runs_if_intermittent = 20
@@ -15,6 +17,15 @@ pub data Finding {
   ran_out_of_tries: Bool,
   replays: Int,
   failed_replays: Int,
+  has_recurred: Bool,  // whether the schedule that was first found failed in any replay
+}
+
+// A finding on some lines of the sample, with their own calm answer.
+pub data SmallFinding {
+  finding: Finding,
+  baseline: Baseline,
+  lines: List<Line>,
+  lines_at_first: Size,
 }
 
 // Returns none if every trial passes. Fails with `Unstable` if a calm run disagrees.
@@ -78,18 +89,20 @@ fn investigate(rig: Bench, trial: Trial, failure: Failure, effort: Effort) -> Fi
   // Nothing is printed about the failure until the calm runs have been checked again.
   claim before Console.print(_) { Baseline.recheck returned _ }
 
+  failed_replays = replay(rig, failure, effort.replays)
   var finding = Finding {
     failure,
     steps_at_first: failure.steps.size,
     ran_out_of_tries: false,
     replays: effort.replays,
-    failed_replays: replay(rig, failure, effort.replays),
+    failed_replays,
+    has_recurred: failed_replays > 0,
   }
 
   print_trial("FAIL", trial)
 
   // Shrinking can't learn anything from a schedule that doesn't fail again.
-  if finding.failed_replays == 0 or effort.shrink_tries == 0 { return finding }
+  if not finding.has_recurred or effort.shrink_tries == 0 { return finding }
   Console.print("Shrinking...")
   shrunk = shrink.shrink(rig, failure, effort.shrink_tries)
   finding.ran_out_of_tries = shrunk.ran_out_of_tries
@@ -99,6 +112,30 @@ fn investigate(rig: Bench, trial: Trial, failure: Failure, effort: Effort) -> Fi
   }
 
   finding
+}
+
+// Drops the lines of the sample that a finding doesn't need.
+pub fn with_small_sample(
+  rig: Bench,
+  first: Finding,
+  settings: shrink_sample.Settings,
+) -> SmallFinding {
+  all = Excerpt.new(rig.baseline.sample, first.failure.steps)
+  lines_at_first = all.lines.size
+  if not first.has_recurred or settings.max_tries == 0 {
+    return SmallFinding { finding: first, baseline: rig.baseline, lines: all.lines, lines_at_first }
+  }
+
+  Console.print("Shrinking the sample...")
+  shrunk = shrink_sample.shrink(all, rig, first.failure, settings)
+  var finding = first
+  if shrunk.ran_out_of_tries { finding.ran_out_of_tries = true }
+  if shrunk.kept.lines.size < lines_at_first {
+    finding.failure = shrunk.failure
+    finding.failed_replays = replay(shrunk.rig, shrunk.failure, settings.runs)
+  }
+
+  SmallFinding { finding, baseline: shrunk.rig.baseline, lines: shrunk.kept.lines, lines_at_first }
 }
 
 // Returns how many of the replays fail. There are calm runs in between, since the first ones may

@@ -1,5 +1,5 @@
 import ./calm { Unstable }
-import ./fakes { Fragile, Scripted, bench_for, run_of }
+import ./fakes { Fragile, Picky, Scripted, bench_for, bench_of, run_of }
 import ./schedule { Step }
 import ./subject { Subject }
 
@@ -72,4 +72,50 @@ test "a command that drifts while its case is being shrunk is unstable" {
     trials = [Trial { name: "two", steps: [:cut(1), :cut(2)] }]
     expect run(rig, trials, Effort { replays: 2, shrink_tries: 100 }) fails Unstable { .. }
   }
+}
+
+// Searches "a\nb\n" with a cut in its first line. Each letter is the output of one run.
+fn small_search_with(outputs: Str, max_tries: Size = 100) -> SmallFinding {
+  rig = bench_for("a")
+  with Subject = Scripted { runs: outputs.char_list().map(letter => run_of("{letter}")) } {
+    first = run(rig, two_trials(), Effort { replays: 2, shrink_tries: max_tries })
+      else panic("the first trial fails")
+    small =
+      with_small_sample(rig, first, shrink_sample.Settings { runs: 2, timeout: none, max_tries })
+    expect Subject.count == outputs.size
+    small
+  }
+}
+
+test "the replays that are reported are of the small case, against its own answer" {
+  small = small_search_with("xxaxa" + "bbxx" + "xbbb" + "b".repeat(20))
+  expect small.baseline.sample == "a\n".bytes and small.baseline.answer.output == ['b']
+  expect small.finding.failed_replays == 1 and small.lines_at_first == 2
+}
+
+test "calm runs that disagree between the small case's replays are unstable" {
+  expect small_search_with("xxaxa" + "bbxx" + "xbxc") fails Unstable { .. }
+}
+
+test "a sample that's passed over leaves the finding as it was, whatever it has upset" {
+  small = small_search_with("xxaxa" + "bc")
+  expect small.baseline.sample == "a\nb\n".bytes and small.finding.failed_replays == 2
+}
+
+test "with no tries, or a failure that never recurred, the sample is left alone" {
+  (outputs, max_tries): (Text, Size) = each(("xxaxa", 0), ("x" + "a".repeat(24), 100))
+  with Console = Transcript {} {
+    expect small_search_with(outputs, max_tries).lines.size == 2
+    expect Console.lines == ["  FAIL  first (1 step)"]
+  }
+}
+
+test "samples have their own tries, and the hint is for either kind" with Subject = Picky {} {
+  (lines, cuts, ran_out) = each((4, 4, false), (8, 4, true), (4, 8, true))
+  rig = bench_of("!bcdefgh\n" + "a\n".repeat(lines - 1))
+  trial = Trial { name: "cuts", steps: List.filled_by(cuts, at => Step.cut(at + 1)) }
+  first = run(rig, [trial], Effort { replays: 2, shrink_tries: 2 }) else panic("the trial fails")
+  small =
+    with_small_sample(rig, first, shrink_sample.Settings { runs: 2, timeout: none, max_tries: 2 })
+  expect small.lines.size == lines / 4 and small.finding.ran_out_of_tries == ran_out
 }

@@ -4,7 +4,7 @@ import ./calm { Complaint, NoAnswer, RunCount, Unstable }
 import ./excerpt { Excerpt }
 import ./subject { CannotTest }
 
-pub data Settings { calm_runs: RunCount, timeout: Duration?, max_tries: Size }
+pub data Settings { runs: RunCount, timeout: Duration?, max_tries: Size }
 
 pub data Shrunk {
   kept: Excerpt,
@@ -74,7 +74,7 @@ fn Shrinker.adopt_if_it_fails(edit self, take candidate: Excerpt) {
 // Returns none if the sample is to be passed over. Another exit code than the larger sample's
 // suggests that the command rejects this one, which would make any fault a different bug.
 fn bench_for(take sample: List<u8>, larger: Bench, settings: Settings) -> Bench? {
-  baseline = calm.record(sample, settings.calm_runs, larger.baseline.limits) catch e {
+  baseline = calm.record(sample, settings.runs, larger.baseline.limits) catch e {
     match e {
       Unstable(_) | Complaint(_) | NoAnswer(_) => return none
       CannotTest(problem) => fail problem

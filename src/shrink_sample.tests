@@ -13,8 +13,7 @@ fn shrunk(
 ) -> Outcome {
   rig = bench_of(sample)
   failure = rig.attempt(steps) else panic("the whole sample fails")
-  found =
-    shrink(Excerpt.new(sample, steps), rig, failure, Settings { calm_runs: 2, timeout, max_tries })
+  found = shrink(Excerpt.new(sample, steps), rig, failure, Settings { runs: 2, timeout, max_tries })
   Outcome {
     sample: found.rig.baseline.sample.utf8_lossy(),
     steps: found.failure.steps,
@@ -101,7 +100,7 @@ test "an interruption isn't taken for a sample that has no answer" with Subject 
   rig = bench_of("!\na\n")
   failure = rig.attempt([:cut(1)]) else panic("the whole sample fails")
   Subject.run.answer_next(:canceled)
-  settings = Settings { calm_runs: 2, timeout: none, max_tries: 9 }
+  settings = Settings { runs: 2, timeout: none, max_tries: 9 }
   expect shrink(
     Excerpt.new(rig.baseline.sample, failure.steps),
     rig,
