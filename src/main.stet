@@ -11,8 +11,9 @@ import ./process { Process }
 import ./report
 import ./saved
 import ./schedule { Step }
-import ./search
+import ./search { Finding }
 import ./shell
+import ./shrink_sample
 import ./subject { CannotTest, Limits, Subject }
 
 const calm_timeout = 30s
@@ -27,7 +28,8 @@ data Options {
   pause: Pause = 200ms,        // how long to pause
   mixtures: MixtureCount = 8,  // how many random schedules to try after the planned ones
   seed: u64 = 1,               // picks among the possible schedules
-  shrink_tries: Size = 300,    // how many smaller schedules to try at most
+  shrink_tries: Size = 300,    // how many smaller schedules to try at most, and as many samples
+  shrink_sample: Bool,         // drop lines from a failing sample too, and save it in the case
   // how long the command may take to read a fragment, print more of the calm answer or finish. A
   // limit that you give never grows. By default it's 30s in a calm run. In an awkward one it starts
   // at 2s more than ten of the slowest calm run, and grows by that run's length for each cut or
@@ -38,7 +40,8 @@ data Options {
   arguments: cli.Rest,                       // its arguments
 }
   where input is not none or replay is not none, "--input is needed",
-    save is none or replay is none, "--save and --replay can't be used together"
+    save is none or replay is none or shrink_sample,
+    "--save and --replay can't be used together without --shrink-sample"
 
 Options is cli.Cli {
   input as "-i --input FILE"
@@ -116,7 +119,7 @@ fn test_command(options: Options) -> Status {
     rig = Bench.new(calm.record(sample, options.runs, options.calm_limits()), options.timeout)
     print(report.baseline(rig.baseline, options.runs))
 
-    // A saved case is tried several times, in case it's intermittent, and isn't shrunk again.
+    // A saved case is tried several times, in case it's intermittent, and its steps aren't shrunk.
     (trials, shrink_tries) = if saved_steps is some(steps) {
       (List.filled(options.runs, Trial { name: "the saved case", steps }), 0)
     } else {
@@ -128,10 +131,22 @@ fn test_command(options: Options) -> Status {
       return :passed
     }
 
-    print(report.failed(finding, rig.baseline))
-    options.save_case(saved.Case.new(rig.baseline.sample, finding.failure.steps))
+    options.save_case(options.show_case(rig, finding))
     :failed
   }
+}
+
+// Reports a failure, after shrinking its sample if that's asked for. Returns the case that's shown.
+fn Options.show_case(self, rig: Bench, finding: Finding) -> saved.Case {
+  if not @shrink_sample {
+    print(report.failed(finding, rig.baseline))
+    return saved.Case.new(rig.baseline.sample, finding.failure.steps)
+  }
+
+  settings = shrink_sample.Settings { runs: @runs, timeout: @timeout, max_tries: @shrink_tries }
+  small = search.with_small_sample(rig, finding, settings)
+  print(report.failed_small(small, rig.baseline.sample))
+  saved.Case.with_sample(small.baseline.sample, small.finding.failure.steps)
 }
 
 // Returns the sample, and the steps of the case to replay if there is one.
@@ -139,7 +154,12 @@ fn Options.read_inputs(self) -> (List<u8>, List<Step>?) {
   var given: List<u8>? = none
   if @input is some(input) { given = io.reader_or_stdin(input.path()).read_all() }
   file = @replay else return (given else panic("a search has an --input"), none)
-  saved.Replay { sample, steps } = saved.load(io.read(file.path()), given)
+  contents = io.read(file.path())
+  if @would_overwrite_case(file.path(), contents) {
+    fail CannotTest { reason: "--save would overwrite the case that's replayed" }
+  }
+
+  saved.Replay { sample, steps } = saved.load(contents, given)
   (sample, steps)
 }
 
@@ -148,8 +168,23 @@ fn Options.read_inputs(self) -> (List<u8>, List<Step>?) {
 fn Options.would_overwrite(self, sample: [u8]) -> Bool {
   file = @save else return false
   if @input?.path() is some(input) and io.is_same_file(file.path(), input) { return true }
-  found = io.stat(file.path()) else return false
-  found.kind is :file and 0 < found.size == sample.size and io.read(file.path()) == sample
+  file_holds(file.path(), sample)
+}
+
+// A case is only known by what it holds if it came through a pipe, so a copy of one can be
+// replaced.
+fn Options.would_overwrite_case(self, replayed: Path, contents: [u8]) -> Bool {
+  file = @save else return false
+  if io.stat(replayed)?.kind == :file {
+    io.is_same_file(file.path(), replayed)
+  } else {
+    file_holds(file.path(), contents)
+  }
+}
+
+fn file_holds(path: Path, bytes: [u8]) -> Bool {
+  found = io.stat(path) else return false
+  found.kind is :file and 0 < found.size == bytes.size and io.read(path) == bytes
 }
 
 fn Options.calm_limits(self) -> Limits {
@@ -175,7 +210,7 @@ fn Options.save_case(self, case: saved.Case) {
   claim if succeeds and @save is not none { saved.Case.encode called and io.save_or_print called }
 
   file = @save else {
-    if @replay is none { Console.print("To keep this case, add --save FILE.") }
+    if @replay is none or @shrink_sample { Console.print("To keep this case, add --save FILE.") }
     return
   }
 
@@ -185,7 +220,10 @@ fn Options.save_case(self, case: saved.Case) {
 
 fn Options.replay_line(self, case_file: cli.File) -> Text {
   var line = "pipetest"
-  if @input is some(input) { line.add(" --input={shell.quote(input.text())}") }
+  if not @shrink_sample and @input is some(input) {
+    line.add(" --input={shell.quote(input.text())}")
+  }
+
   line.add(" --replay={shell.quote(case_file.text())}")
   if @timeout is some(limit) { line.add(" --timeout={limit}") }
   if @max_output != usual_max_output { line.add(" --max-output={@max_output}") }

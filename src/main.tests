@@ -1,6 +1,6 @@
 // These tests run the real main on a simulated machine. The scripts in test/ use real commands.
 import exec { Script }
-import server/scenarios { CommandResult, read_file, run_command }
+import server/scenarios { CommandResult, read_file, run_command, write_file }
 
 fn with_tool(scene: fn()) {
   scenarios.run(main, autostart: false, files: [("in", "a\nb\n")], scene)
@@ -9,7 +9,8 @@ fn with_tool(scene: fn()) {
 test "a wrong command line or a missing sample exits with 2" with scenarios {
   with_tool(() => {
     expect run_command("--help").stdout.contains("usage")
-    expect run_command("cat")
+    expect run_command("--help").stdout.contains("--shrink-sample")
+    expect run_command(each("cat", "--shrink-sample cat"))
       == CommandResult { exit_code: 2, stderr: "pipetest: --input is needed (see --help)\n" }
     expect run_command("-i in").exit_code == 2
     expect run_command("-i in --timeout 0s cat").exit_code == 2
@@ -34,6 +35,20 @@ test "a case that can't be replayed exits with 2, before the command is run" wit
     expect run_command("-i in --replay x cat").exit_code == 2
     expect run_command("-i in --replay in cat").stderr.contains("the case isn't valid")
     expect run_command("-i in --replay x --save y cat").stderr.contains("can't be used together")
+  })
+}
+
+test "a replayed case is never overwritten" with scenarios {
+  with_tool(() => {
+    case = `{"sample_base64":"YQo=","steps":[{"cut":1}]}`
+    write_file("case", case)
+    expect run_command("--replay case --shrink-sample --save {each("case", "./case")} cat")
+      == CommandResult {
+        exit_code: 2,
+        stderr: "pipetest: --save would overwrite the case that's replayed\n",
+      }
+
+    expect read_file("case") == case
   })
 }
 

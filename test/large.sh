@@ -10,3 +10,7 @@ expect_text out "PASS"
 
 expect_exit 1 -i large "$python" -S "$filters" decodes_each_read
 expect_text out 'cut the input after 50,088,900 bytes, inside a character'
+
+expect_exit 1 -i large --shrink-sample "$python" -S "$filters" decodes_each_read
+expect_text out 'The sample has 1 line (6 bytes), down from 6,401,001 lines (50,092,795 bytes):'
+expect_text out 'line 6400001: caf\xc3\xa9\n'
