@@ -1,5 +1,5 @@
 // The calm runs, which say what the right answer is, or that there isn't one.
-import ./subject { Limits }
+import ./subject { CannotTest, Limits }
 import ./verdict { Answer, Run }
 
 pub type RunCount = Int where 2 <= it <= 1000
@@ -38,6 +38,8 @@ pub fn record(take sample: List<u8>, runs: RunCount, limits: Limits) -> Baseline
     (every subject.run(_, _) returned run { run.elapsed <= result.slowest })
       and any subject.run(_, _) returned run { run.elapsed == result.slowest }
   }
+
+  claim (fails CannotTest(_)) == subject.run failed _
 
   // There's only an answer if the command has worked at least once.
   claim if succeeds {

@@ -1,5 +1,6 @@
 // Some of a sample's lines, and what's left of a schedule once the others have gone.
 import ./schedule { Step }
+import ./shrink
 
 // Where a line is in the whole sample. Lines are numbered from 1.
 pub data Line { number: Size, start: Size, end: Size } where start < end
@@ -10,17 +11,17 @@ pub type Excerpt {
   pub readonly steps: List<Step>,
   pub readonly whole_steps: [Step],
 }
-  // It has only whole lines, in order.
-  claim every line in @lines { is_line_of(@whole, line) }
-  claim every later in 0..@lines.size {
-    every sooner in 0..later { @lines[sooner].end <= @lines[later].start }
-  }
+  claim are_lines_of(@whole, @lines)
+  claim come_from(@steps, @whole_steps, origins(@lines))
 
-  claim every step in @steps {
-    any first in @whole_steps { stands_for(step, first, origins(@lines)) }
+// Whether these are whole lines of the sample, in order.
+pub spec fn are_lines_of(sample: [u8], lines: [Line]) -> Bool {
+  (every line in lines { is_line_of(sample, line) }) and every later in 0..lines.size {
+    every sooner in 0..later { lines[sooner].end <= lines[later].start }
   }
+}
 
-pub spec fn is_line_of(sample: [u8], line: Line) -> Bool {
+spec fn is_line_of(sample: [u8], line: Line) -> Bool {
   line.end <= sample.size
     and (line.start == 0 or sample[line.start - 1] == '\n')
     and (line.end == sample.size or sample[line.end - 1] == '\n')
@@ -33,8 +34,18 @@ pub spec fn origins(lines: [Line]) -> [Int] {
   lines.flat_map(line => range_list(line.start, line.end))
 }
 
+pub spec fn bytes_at(sample: [u8], places: [Int]) -> [u8] {
+  places.map(at => sample.get(at) else 0)
+}
+
+pub spec fn come_from(steps: [Step], whole_steps: [Step], places: [Int]) -> Bool {
+  every step in steps {
+    any first in whole_steps { stands_for(step, first, places) }
+  }
+}
+
 // Whether `step` does in an excerpt what `first` does in the whole sample.
-pub spec fn stands_for(step: Step, first: Step, places: [Int]) -> Bool {
+spec fn stands_for(step: Step, first: Step, places: [Int]) -> Bool {
   match step {
     :cut(at) => first is :cut(place) and follows_same_byte(at, place, places)
     :pause(at, ms) =>
@@ -50,6 +61,8 @@ spec fn follows_same_byte(at: Int, place: Int, places: [Int]) -> Bool {
 // Has every line. A step past the end of the sample follows no byte, and is left out.
 pub fn Excerpt.new(whole: [u8], steps: [Step]) -> Excerpt {
   claim result.whole == whole and result.whole_steps == steps
+  claim result.steps.size <= steps.size
+    and shrink.total_wait(result.steps) <= shrink.total_wait(steps)
 
   Excerpt {
     whole,
@@ -60,8 +73,19 @@ pub fn Excerpt.new(whole: [u8], steps: [Step]) -> Excerpt {
 }
 
 fn lines_of(sample: [u8]) -> List<Line> {
+  claim are_lines_of(sample, result)
+  claim origins(result) == range_list(0, sample.size)
+
   var lines = List<Line>(), start: Size = 0
   for at, byte in sample {
+    invariant start <= at and (at < sample.size or start == at)
+    invariant start == 0 or start == sample.size or sample[start - 1] == '\n'
+    invariant every inner in start..at { sample[inner] != '\n' }
+    invariant start == sample.size or lines.size == sample[..start].count(other => other == '\n')
+    invariant every line in lines { line.end <= start }
+    invariant are_lines_of(sample, lines)
+    invariant origins(lines) == range_list(0, start)
+
     if byte == '\n' or at + 1 == sample.size {
       lines.push(Line { number: lines.size + 1, start, end: at + 1 })
       start = at + 1
@@ -72,10 +96,15 @@ fn lines_of(sample: [u8]) -> List<Line> {
 }
 
 pub fn Excerpt.bytes(self) -> List<u8> {
-  claim result == origins(@lines).map(at => @whole[at])
+  claim result == bytes_at(@whole, origins(@lines))
 
   var bytes = List<u8>()
-  for line in @lines { bytes.extend(@whole[line.start..line.end]) }
+  for at, line in @lines {
+    invariant bytes == bytes_at(@whole, origins(@lines[..at]))
+
+    bytes.extend(@whole[line.start..line.end])
+  }
+
   bytes
 }
 
@@ -85,14 +114,22 @@ pub fn Excerpt.drop_lines(edit self, first: Size, end: Size) {
   claim @whole == old @whole and @whole_steps == old @whole_steps
   claim @lines == (old @lines)[..first] + (old @lines)[end..]
   claim @steps.size <= old @steps.size
+  claim shrink.total_wait(@steps) <= shrink.total_wait(old @steps)
 
   gap_start = size_of(@lines[..first])
   gap_size = size_of(@lines[first..end])
+  spec places = origins(@lines)
+  prove places == origins(@lines[..first]) + origins(@lines[first..end]) + origins(@lines[end..])
   @lines.remove_range(first, end)
+  prove origins(@lines) == places[..gap_start] + places[gap_start + gap_size..]
   @steps = @steps.filter_map(step => moved(step, gap_start, gap_size))
 }
 
-pub fn size_of(lines: [Line]) -> Size { lines.sum(line => line.end - line.start) }
+pub fn size_of(lines: [Line]) -> Size {
+  claim result == origins(lines).size
+
+  lines.sum(line => line.end - line.start)
+}
 
 fn moved(step: Step, gap_start: Size, gap_size: Size) -> Step? {
   match step {

@@ -89,7 +89,8 @@ fn test_command(options: Options) -> Status {
   }
 
   // The command gets the sample that was read, and is judged by its own calm runs.
-  claim before calm.record(given) {
+  claim before search.run(rig, _, _) {
+    given = rig.baseline.sample
     (options.input is none or io.Reader.read_all returned given)
       and (options.replay is none or any saved.load returned replay { replay.sample == given })
   }
@@ -105,9 +106,17 @@ fn test_command(options: Options) -> Status {
     every stops: Size { limits.time_after(stops) == (options.timeout else 30s) }
   }
 
-  // What's saved is the case that was found.
+  // What's saved is the case that was found, or the small one that was made from it.
+  claim before search.with_small_sample(rig, first, _) { search.run(rig) returned some(first) }
   claim before Options.save_case(_, case) {
-    any search.run returned some(finding) { case.steps == finding.failure.steps }
+    if options.shrink_sample {
+      any search.with_small_sample returned small {
+        case.steps == small.finding.failure.steps and case.holds(small.baseline.sample)
+      }
+    } else {
+      case.sample_base64 is none
+        and any search.run returned some(finding) { case.steps == finding.failure.steps }
+    }
   }
 
   (sample, saved_steps) = options.read_inputs()

@@ -5,6 +5,8 @@ import ./excerpt { Excerpt, Line }
 import ./plan { Trial }
 import ./shrink
 import ./shrink_sample
+import ./subject
+import ./verdict
 
 // How many more calm runs have to agree before a failure that comes and goes is reported.
 const calm_runs_if_intermittent = 20
@@ -120,6 +122,44 @@ pub fn with_small_sample(
   first: Finding,
   settings: shrink_sample.Settings,
 ) -> SmallFinding {
+  // Unless a line has gone, the finding is as it was.
+  claim if succeeds and result.lines.size >= result.lines_at_first {
+    result.baseline == rig.baseline
+      and result.finding.failure == first.failure
+      and result.finding.failed_replays == first.failed_replays
+  }
+
+  // Otherwise the sample is whole lines of the user's, and each step follows the same byte.
+  claim if succeeds and result.lines.size < result.lines_at_first {
+    places = excerpt.origins(result.lines)
+    excerpt.are_lines_of(rig.baseline.sample, result.lines)
+      and result.baseline.sample == excerpt.bytes_at(rig.baseline.sample, places)
+      and excerpt.come_from(result.finding.failure.steps, first.failure.steps, places)
+  }
+
+  // It has a fault by its own calm answer, and the replays that are reported are its own.
+  claim if succeeds and result.lines.size < result.lines_at_first {
+    failure = result.finding.failure
+    not result.lines.is_empty()
+      and not failure.steps.is_empty()
+      and verdict.judge(result.baseline.answer, failure.run) == failure.fault
+      and last replay(used, replayed, _) returned count
+      and used.baseline == result.baseline
+      and replayed.steps == failure.steps
+      and count == result.finding.failed_replays
+  }
+
+  // The harms: the case grows, or is one that the command rejects.
+  claim if succeeds {
+    result.finding.failure.steps.size <= first.failure.steps.size
+      and shrink.total_wait(result.finding.failure.steps) <= shrink.total_wait(first.failure.steps)
+      and result.baseline.answer.exit_code == rig.baseline.answer.exit_code
+  }
+
+  // Only a replay can cost the finding, unless the tester can't run the command at all.
+  claim if fails { replay failed _ or subject.run failed _ }
+  claim if Baseline.recheck failed _ { fails }
+
   all = Excerpt.new(rig.baseline.sample, first.failure.steps)
   lines_at_first = all.lines.size
   if not first.has_recurred or settings.max_tries == 0 {

@@ -2,7 +2,9 @@
 import ./bench { Bench, Failure }
 import ./calm { Complaint, NoAnswer, RunCount, Unstable }
 import ./excerpt { Excerpt }
+import ./shrink { total_wait }
 import ./subject { CannotTest }
+import ./verdict
 
 pub data Settings { runs: RunCount, timeout: Duration?, max_tries: Size }
 
@@ -17,6 +19,11 @@ type Shrinker { smallest: Shrunk, settings: Settings, tries_left: Size }
 
 // `all` has every line of the sample that `failure` was found on. Any fault counts as a failure.
 pub fn shrink(take all: Excerpt, rig: Bench, failure: Failure, settings: Settings) -> Shrunk {
+  claim if succeeds { result.follows(Shrunk { kept: old all, rig, failure }) }
+
+  // The harm: what the command makes of a smaller sample costs the failure that was found.
+  claim if fails { subject.run failed _ }
+
   var shrinker = Shrinker {
     smallest: Shrunk { kept: all, rig, failure },
     settings,
@@ -29,8 +36,13 @@ pub fn shrink(take all: Excerpt, rig: Bench, failure: Failure, settings: Setting
 
 // Drops halves, then quarters and so on, and then single lines until none can go.
 fn Shrinker.drop_lines(edit self) {
+  claim @smallest.follows(old @smallest) and @settings == old @settings
+  claim if fails { subject.run failed _ }
+
   var width = @smallest.kept.lines.size
   while not @smallest.ran_out_of_tries {
+    invariant @smallest.follows(old @smallest) and @settings == old @settings
+
     width = max(min(width, @smallest.kept.lines.size).ceil_div(2), 1)
     dropped_any = @drop_groups(width)
     if width == 1 and not dropped_any { return }
@@ -40,10 +52,14 @@ fn Shrinker.drop_lines(edit self) {
 // It works backward, so that the lines that remain are the earliest ones that will do.
 fn Shrinker.drop_groups(edit self, width: Int) -> Bool {
   proved require width >= 1
+  claim @smallest.follows(old @smallest) and @settings == old @settings
+  claim if fails { subject.run failed _ }
 
   size_before = @smallest.kept.lines.size
   var end = size_before
   while end > 0 and not @smallest.ran_out_of_tries {
+    invariant @smallest.follows(old @smallest) and @settings == old @settings
+
     start = max(end - width, 0)
     var candidate = copy @smallest.kept
     candidate.drop_lines(start, end)
@@ -59,6 +75,21 @@ fn Shrinker.drop_groups(edit self, width: Int) -> Bool {
 
 // As with a smaller schedule, a candidate has to fail twice in a row.
 fn Shrinker.adopt_if_it_fails(edit self, take candidate: Excerpt) {
+  claim @smallest.is_same_case(old @smallest)
+    or (@smallest.kept == old candidate
+      and @smallest.has_failed()
+      and @smallest.is_judged_like(old @smallest))
+  claim @settings == old @settings
+  claim if fails { subject.run failed _ }
+  claim if not @smallest.is_same_case(old @smallest) {
+    (any calm.record returned baseline { baseline == @smallest.rig.baseline })
+      and (any Bench.new returned made { made == @smallest.rig })
+      and Bench.attempt.calls.size == 2
+      and every Bench.attempt(used, tried) returned outcome {
+        used == @smallest.rig and tried == @smallest.kept.steps and outcome is not none
+      }
+  }
+
   if @tries_left == 0 {
     @smallest.ran_out_of_tries = true
     return
@@ -74,6 +105,9 @@ fn Shrinker.adopt_if_it_fails(edit self, take candidate: Excerpt) {
 // Returns none if the sample is to be passed over. Another exit code than the larger sample's
 // suggests that the command rejects this one, which would make any fault a different bug.
 fn bench_for(take sample: List<u8>, larger: Bench, settings: Settings) -> Bench? {
+  claim before calm.record(_, runs, _) { runs == settings.runs }
+  claim if fails { subject.run failed _ }
+
   baseline = calm.record(sample, settings.runs, larger.baseline.limits) catch e {
     match e {
       Unstable(_) | Complaint(_) | NoAnswer(_) => return none
@@ -83,4 +117,33 @@ fn bench_for(take sample: List<u8>, larger: Bench, settings: Settings) -> Bench?
 
   if baseline.answer.exit_code != larger.baseline.answer.exit_code { return none }
   Bench.new(baseline, settings.timeout)
+}
+
+// Whether this is the earlier case, or one with fewer of its lines that has failed in its own
+// right.
+pub spec fn Shrunk.follows(self, earlier: Shrunk) -> Bool {
+  @is_same_case(earlier)
+    or (@has_failed()
+      and @is_judged_like(earlier)
+      and @kept.whole == earlier.kept.whole
+      and @kept.whole_steps == earlier.kept.whole_steps
+      and 0 < @kept.lines.size < earlier.kept.lines.size
+      and 0 < @kept.steps.size <= earlier.kept.steps.size
+      and total_wait(@kept.steps) <= total_wait(earlier.kept.steps))
+}
+
+spec fn Shrunk.is_same_case(self, other: Shrunk) -> Bool {
+  @kept == other.kept and @rig == other.rig and @failure == other.failure
+}
+
+// Whether the calm answer is for just the lines that are kept, and their steps gave a fault by it.
+spec fn Shrunk.has_failed(self) -> Bool {
+  @rig.baseline.sample == excerpt.bytes_at(@kept.whole, excerpt.origins(@kept.lines))
+    and @failure.steps == @kept.steps
+    and verdict.judge(@rig.baseline.answer, @failure.run) == @failure.fault
+}
+
+spec fn Shrunk.is_judged_like(self, other: Shrunk) -> Bool {
+  @rig.baseline.answer.exit_code == other.rig.baseline.answer.exit_code
+    and @rig.baseline.limits == other.rig.baseline.limits
 }
