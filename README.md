@@ -48,6 +48,43 @@ times, with your rights, so it has to be safe to repeat.
 | 2 | A wrong option, a file that can't be read or saved, or a command that has no calm answer |
 | 3 | UNSTABLE: calm runs disagree, so no schedule is blamed |
 
+## A case for a bug report
+
+A case only replays with the sample that it was found on. `--shrink-sample` also drops the lines that
+the failure doesn't need, and saves those that are left in the case:
+
+    { seq 2000; echo café; seq 999; } > /tmp/log.txt
+    pipetest --input /tmp/log.txt --shrink-sample --save /tmp/small.json python3 test/filters.py decodes_each_read
+
+From the `FAIL:` headline on, the report is about the small sample. It ends:
+
+    The sample has 1 line (6 bytes), down from 3,000 lines (12,787 bytes):
+      line 2001: caf\xc3\xa9\n
+    The case has 1 step:
+      cut the input after 4 bytes, inside a character
+        caf\xc3 | \xa9\n<end>
+    It failed again in 3 of 3 replays.
+    Saved. To replay it:
+      pipetest --replay=/tmp/small.json -- python3 test/filters.py decodes_each_read
+
+That case needs no `--input`, and refuses one with other bytes. Its file has the sample as base64, so
+look at those lines before you share it. To get them out:
+
+    python3 -c 'import base64, json, sys; sys.stdout.buffer.write(base64.b64decode(json.load(sys.stdin)["sample_base64"]))' < /tmp/small.json > /tmp/small.txt
+
+- Only whole lines are dropped, until no single one can go. A long line isn't shortened.
+- A cut or a pause stays just after the same byte, and goes if that byte's line does. One at byte 0
+  stays there, and the other steps keep their numbers. The only line or step is never dropped.
+- Each smaller sample gets `--runs` calm runs, for its own answer and default time limit. It's kept if
+  the case then fails twice in a row, with any fault. It's silently passed over if those calm runs
+  disagree, give no answer, or have another exit code than your sample's.
+- Samples have their own allowance of `--shrink-tries`. If your command hangs on some of them, as it
+  may without a header, a `--timeout` saves waiting 30 s for each of those calm runs.
+- With `--replay`, it shrinks a saved case's sample, and steps only go with their lines. `--save` can
+  then write the small case to another file.
+
+Without the option, a case has only the sample's checksum, and none of its bytes.
+
 ## Calm runs
 
 The answer is the standard output and exit code that the first, calm runs agree on. Standard error is
@@ -82,7 +119,7 @@ differently on one. So compare the two answers by hand, with your filter in plac
 
 ## Schedules
 
-A schedule is a list of steps. A saved case has them as JSON, which you can edit, beside the sample's
+A schedule is a list of steps. A saved case has them as JSON, which you can edit, beside the sample or its
 checksum. Places are in bytes, and waits in milliseconds.
 
 | Step | What the tester does |
@@ -114,7 +151,8 @@ A `--timeout` that you give is the limit in every run, and never grows. Without 
   was overdue, which means that it left a fragment unread for the whole limit. Stalls, clogs and
   hang-ups add nothing either. So an early hang is found sooner than one after many fragments.
 
-The rule is the same in the search, in shrinking and in replays.
+The rule is the same in the search, in shrinking and in replays. A smaller sample goes by its own
+calm runs.
 
 A command that doesn't finish a piece of a large sample within the limit may only be slow. So it's
 offered smaller pieces of whole lines, and the limit starts again if any fit. That only works for
@@ -132,7 +170,7 @@ The verdict:
   but the whole calm answer.
 - A calm answer is only recorded if all the first calm runs gave it, and a calm run has no steps. The
   verdict is only FAIL after the calm runs were checked again, and never if a check found one that
-  disagrees.
+  disagrees. A smaller sample whose first calm runs disagree has no answer, and is passed over.
 - No calm answer is recorded if the first calm runs all fail with a complaint, and no other command
   is refused for complaining.
 - A command only passes once every planned schedule, or the saved one, has been run and had no
@@ -172,10 +210,20 @@ The output, and the end of a run:
   been seen to end.
 
 The case:
-- The case that's shown comes from a schedule that failed, by nothing but dropping steps, shortening
-  waits and turning pauses into cuts. No step moves, and no wait grows.
+- Until its sample is shrunk, the case comes from a schedule that failed, by nothing but dropping
+  steps, shortening waits and turning pauses into cuts. No step moves, and no wait grows.
 - The replays that are reported are runs of that case. It's the one that's saved, and its JSON
   decodes to the same case.
+
+A smaller sample:
+- It's one or more whole lines of yours, in order, under their own numbers. Each of its steps is one
+  that the case had, and a cut or a pause follows the same byte. There's at least one step, and
+  neither the number of steps nor their total wait grows.
+- It's only kept once it has failed twice against calm runs of its own bytes, which had your
+  sample's exit code.
+- Trying smaller samples never ends the tester, unless a run can't be carried out or is interrupted.
+  If none is kept, the failure is reported as it was.
+- The saved case holds just those bytes and steps, and a replay runs what its case holds.
 
 ## What's only tested
 
@@ -189,6 +237,7 @@ Also only tested, there or on fake pipes in simulated time: that a clog leaves t
 complaint is noticed, that a hang or a flood is noticed in time, that suspending the tester isn't
 taken for a hang or a slow command, and that the tester always finishes.
 
-The choice of schedules, that a slow starter meets their waits, how small a shrunk case gets, that a
-saved case fails again, the checks on it, exit codes 2 and 3 and the wording of the report are only
-tested too. A PASS means that these schedules found no fault, and not that none could.
+The choice of schedules, that a slow starter meets their waits, how small a shrunk case or sample
+gets, that a step only goes with its line, that a saved case fails again, the checks on it, that
+`--save` spares the sample and the replayed case, exit codes 2 and 3 and the wording of the report are
+only tested too. A PASS means that these schedules found no fault, and not that none could.
