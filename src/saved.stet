@@ -44,14 +44,14 @@ pub fn Case.encode(self) -> Text {
 }
 
 // Reads a saved case, which has to be one for the sample that's given, if there is one.
-pub fn load(contents: [u8], given: List<u8>?) -> Replay {
+pub fn load(contents: [u8], take given: List<u8>?) -> Replay {
   claim if succeeds {
     any json.decode_strict<Case> returned case {
       result.steps == case.steps and (case.sample_base64 is none or case.holds(result.sample))
     }
   }
 
-  claim if succeeds { given is none or given == result.sample }
+  claim if succeeds { (old given) is none or old given == result.sample }
 
   case = json.decode_strict<Case>(contents) catch e { fail refusal("isn't valid: {e}") }
   sample = case.sample(given)
@@ -63,7 +63,7 @@ pub fn load(contents: [u8], given: List<u8>?) -> Replay {
   Replay { sample, steps: case.steps }
 }
 
-fn Case.sample(self, given: List<u8>?) -> List<u8> {
+fn Case.sample(self, take given: List<u8>?) -> List<u8> {
   match (@sample_sha256, @sample_base64) {
     (some(expected), none) => {
       sample = given else fail refusal("doesn't hold its sample, so --input is needed")
