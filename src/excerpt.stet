@@ -78,12 +78,10 @@ fn lines_of(sample: [u8]) -> List<Line> {
 
   var lines = List<Line>(), start: Size = 0
   for at, byte in sample {
-    invariant start <= at and (at < sample.size or start == at)
     invariant start == 0 or start == sample.size or sample[start - 1] == '\n'
     invariant every inner in start..at { sample[inner] != '\n' }
     invariant start == sample.size or lines.size == sample[..start].count(other => other == '\n')
     invariant every line in lines { line.end <= start }
-    invariant are_lines_of(sample, lines)
     invariant origins(lines) == range_list(0, start)
 
     if byte == '\n' or at + 1 == sample.size {

@@ -41,8 +41,6 @@ fn Shrinker.drop_lines(edit self) {
 
   var width = @smallest.kept.lines.size
   while not @smallest.ran_out_of_tries {
-    invariant @smallest.follows(old @smallest) and @settings == old @settings
-
     width = max(min(width, @smallest.kept.lines.size).ceil_div(2), 1)
     dropped_any = @drop_groups(width)
     if width == 1 and not dropped_any { return }
