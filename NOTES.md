@@ -1,7 +1,12 @@
 # Notes
 
 ## Open questions about the spec
-None.
+- Should `--expect` hold back `--shrink-sample`? Its ticket makes FILE the right output "for every
+  run that follows", and repeats it in the replay line. But FILE is the output for the whole sample.
+  Judged by it, a sound run on fewer lines would fail, and so would a mended filter's replay, against
+  rules 5 and 12. So a smaller sample still goes by its own calm runs, and the replay line leaves
+  `--expect` out if they print anything but FILE. The other way is to pass over every such sample,
+  which for most filters would drop no line.
 
 ## Rules that must always hold
 1. My command gets exactly the bytes of my sample, in order, however they're cut.
@@ -26,10 +31,13 @@ None.
 13. Its sample is only whole lines of mine, in order, and each cut or pause still follows the same
     byte.
 14. A smaller sample that's passed over never costs me the failure that was found.
+15. With `--expect`, a command whose whole output differs from my file never gets a PASS.
 
 ## Other rules
 - Calm runs use a pipe, and never a file, on which sound commands such as `wc` and `gzip` answer
-  differently. So a filter that's wrong on every pipe can pass.
+  differently. So without `--expect`, a filter that's wrong on every pipe can pass.
+- `--expect` is only compared with a calm answer. First calm runs that disagree are UNSTABLE even if
+  none prints that file, and so is a later one that stops printing it.
 - Once the reader has left, any exit code is fair, even 0.
 - A run is over when the command has exited and its output has ended, so a process that it leaves
   behind may finish the answer. Any that remain then are killed, even daemons.
@@ -84,11 +92,13 @@ None.
   schedule. It refuses a case that was saved for another sample.
 - A case has exactly one of `sample_sha256` and `sample_base64`, and neither can be null. The base64
   has to be standard and padded, with no line breaks.
-- The replay line that's printed repeats `--timeout` and `--max-output`. It's for a POSIX shell,
-  and has `printf` spell any bytes that a terminal wouldn't show.
-- `--save` only writes on a FAIL, and replaces any file there but the sample. A file that holds the
-  same bytes counts as the sample, unless it's empty.
-- `--save` only goes with `--replay` under `--shrink-sample`, and never replaces the replayed case.
-  A copy of that case is replaced, unless the case came through a pipe, and so has no name.
-- The sample, the calm answer and a few awkward outputs are held in memory. So are two smaller
-  samples, with their answers and lists of their lines, while the sample is shrunk.
+- The replay line that's printed repeats `--timeout` and `--max-output`, and `--expect` if the
+  case's calm runs print that file. It's for a POSIX shell, and has `printf` spell any bytes that a
+  terminal wouldn't show.
+- `--save` only writes once a schedule has failed, and replaces any file there but the sample, the
+  replayed case and the expected output. A file that holds the same bytes as the sample counts as
+  the sample. A copy of the other two is replaced, unless they came through a pipe, and so have no
+  name. An empty file is never taken for a copy.
+- `--save` only goes with `--replay` under `--shrink-sample`.
+- The sample, the expected output, the calm answer and a few awkward outputs are held in memory. So
+  are two smaller samples, with their answers and lists of their lines, while the sample is shrunk.
