@@ -22,6 +22,7 @@ const usual_max_output = 256
 // Feeds a filter in awkward fragments, stalls its output and hangs up early.
 data Options {
   input: cli.FileOrDash?,      // the sample input, which is needed unless a replayed case holds it
+  expected: cli.File?,         // the exact bytes that the command should print for the sample
   save: cli.File?,             // where to save a case that fails
   replay: cli.File?,           // try only this saved case
   runs: RunCount = 3,          // how many calm runs to record, and how many replays of a failure
@@ -45,6 +46,7 @@ data Options {
 
 Options is cli.Cli {
   input as "-i --input FILE"
+  expected as "--expect FILE"
   save as "--save FILE"
   replay as "--replay FILE"
   pause as "--pause DURATION"
@@ -76,7 +78,14 @@ fn test_command(options: Options) -> Status {
     if search.run returned none { result == :passed } else { result == :failed }
   }
 
-  claim if succeeds { search.run.calls.size == 1 and search.run returned _ }
+  // It's only left out if the calm output isn't the expected one.
+  claim if succeeds {
+    (search.run.calls.size == 1 and search.run returned _)
+      or any Options.read_expected returned some(expected) {
+        any calm.record returned baseline { baseline.answer.output != expected }
+      }
+  }
+
   claim before search.run(_, trials, _) {
     not trials.is_empty()
       and if options.replay is none {
@@ -124,9 +133,21 @@ fn test_command(options: Options) -> Status {
     fail CannotTest { reason: "--save would overwrite the sample" }
   }
 
+  expected_output = options.read_expected()
+
   with Subject = Process.new(options.command.setting(), options.arguments.texts()) {
     rig = Bench.new(calm.record(sample, options.runs, options.calm_limits()), options.timeout)
     print(report.baseline(rig.baseline, options.runs))
+
+    // Once the calm output is known to be the expected one, it stands for it in every later run.
+    if expected_output is some(expected) {
+      if rig.baseline.answer.output != expected {
+        print(report.wrong_output(expected, rig.baseline.answer))
+        return :failed
+      }
+
+      Console.print("That's the expected output.")
+    }
 
     // A saved case is tried several times, in case it's intermittent, and its steps aren't shrunk.
     (trials, shrink_tries) = if saved_steps is some(steps) {
@@ -164,12 +185,22 @@ fn Options.read_inputs(self) -> (List<u8>, List<Step>?) {
   if @input is some(input) { given = io.reader_or_stdin(input.path()).read_all() }
   file = @replay else return (given else panic("a search has an --input"), none)
   contents = io.read(file.path())
-  if @would_overwrite_case(file.path(), contents) {
+  if @would_overwrite_file(file.path(), contents) {
     fail CannotTest { reason: "--save would overwrite the case that's replayed" }
   }
 
   saved.Replay { sample, steps } = saved.load(contents, given)
   (sample, steps)
+}
+
+fn Options.read_expected(self) -> List<u8>? {
+  file = try @expected
+  contents = io.read(file.path())
+  if @would_overwrite_file(file.path(), contents) {
+    fail CannotTest { reason: "--save would overwrite the expected output" }
+  }
+
+  contents
 }
 
 // A sample that came through a pipe has no name, so its file is also known by what it holds. An
@@ -180,12 +211,12 @@ fn Options.would_overwrite(self, sample: [u8]) -> Bool {
   file_holds(file.path(), sample)
 }
 
-// A case is only known by what it holds if it came through a pipe, so a copy of one can be
-// replaced.
-fn Options.would_overwrite_case(self, replayed: Path, contents: [u8]) -> Bool {
+// A case or an expected output is only known by what it holds if it came through a pipe, so a copy
+// of one can be replaced.
+fn Options.would_overwrite_file(self, source: Path, contents: [u8]) -> Bool {
   file = @save else return false
-  if io.stat(replayed)?.kind == :file {
-    io.is_same_file(file.path(), replayed)
+  if io.stat(source)?.kind == :file {
+    io.is_same_file(file.path(), source)
   } else {
     file_holds(file.path(), contents)
   }

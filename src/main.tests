@@ -10,6 +10,7 @@ test "a wrong command line or a missing sample exits with 2" with scenarios {
   with_tool(() => {
     expect run_command("--help").stdout.contains("usage")
     expect run_command("--help").stdout.contains("--shrink-sample")
+    expect run_command("--help").stdout.contains("--expect FILE")
     expect run_command(each("cat", "--shrink-sample cat"))
       == CommandResult { exit_code: 2, stderr: "pipetest: --input is needed (see --help)\n" }
     expect run_command("-i in").exit_code == 2
@@ -49,6 +50,26 @@ test "a replayed case is never overwritten" with scenarios {
       }
 
     expect read_file("case") == case
+  })
+}
+
+test "an expected output that can't be read exits with 2" with scenarios {
+  with_tool(() => {
+    expect run_command("-i in --expect x cat")
+      == CommandResult { exit_code: 2, stderr: "pipetest: \"x\": no such file or folder\n" }
+  })
+}
+
+test "the expected output is never overwritten, even if it's empty" with scenarios {
+  with_tool(() => {
+    expected = each("dog\n", "")
+    write_file("want", expected)
+    expect run_command("-i in --expect want --save {each("want", "./want")} cat") == CommandResult {
+      exit_code: 2,
+      stderr: "pipetest: --save would overwrite the expected output\n",
+    }
+
+    expect read_file("want") == expected
   })
 }
 

@@ -7,7 +7,7 @@ import ./excerpt { Line }
 import ./plan
 import ./schedule { Step }
 import ./search { Finding, SmallFinding }
-import ./verdict { Ending, Run }
+import ./verdict { Answer, Ending, Run }
 
 const error_lines_shown = 3
 const steps_shown = 10
@@ -36,6 +36,19 @@ pub fn complaint(problem: Complaint) -> List<Text> {
 pub fn unstable(runs: Unstable) -> List<Text> {
   heading: List<Text> = ["UNSTABLE: calm runs disagree, so no schedule can be blamed."]
   heading + comparison("first", runs.first, "later", runs.later)
+}
+
+pub fn wrong_output(expected: [u8], answer: Answer) -> List<Text> {
+  var lines: List<Text> = [
+    "",
+    "FAIL: even a calm run gives the wrong output.",
+    "  expected  {size_text(expected.size)} of output",
+    "  calm      {outcome(answer.output, :exited(answer.exit_code))}",
+  ]
+
+  lines += difference.show("expected", expected, "calm", answer.output)
+  lines.push("No schedule was tried, so there's no case to save.")
+  lines
 }
 
 pub fn passed(runs: Int) -> List<Text> {
