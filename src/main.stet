@@ -139,7 +139,7 @@ fn test_command(options: Options) -> Status {
     rig = Bench.new(calm.record(sample, options.runs, options.calm_limits()), options.timeout)
     print(report.baseline(rig.baseline, options.runs))
 
-    // Once the calm output is known to be the expected one, it stands for it in every later run.
+    // Once the calm output is known to be the expected one, it stands for it in the search.
     if expected_output is some(expected) {
       if rig.baseline.answer.output != expected {
         print(report.wrong_output(expected, rig.baseline.answer))
@@ -161,22 +161,25 @@ fn test_command(options: Options) -> Status {
       return :passed
     }
 
-    options.save_case(options.show_case(rig, finding))
+    (case, has_same_output) = options.show_case(rig, finding)
+    options.save_case(case, has_same_output)
     :failed
   }
 }
 
-// Reports a failure, after shrinking its sample if that's asked for. Returns the case that's shown.
-fn Options.show_case(self, rig: Bench, finding: Finding) -> saved.Case {
+// Reports a failure, after shrinking its sample if that's asked for. Returns the case that's shown,
+// and whether its calm output is still that of the whole sample.
+fn Options.show_case(self, rig: Bench, finding: Finding) -> (saved.Case, Bool) {
   if not @shrink_sample {
     print(report.failed(finding, rig.baseline))
-    return saved.Case.new(rig.baseline.sample, finding.failure.steps)
+    return (saved.Case.new(rig.baseline.sample, finding.failure.steps), true)
   }
 
   settings = shrink_sample.Settings { runs: @runs, timeout: @timeout, max_tries: @shrink_tries }
   small = search.with_small_sample(rig, finding, settings)
   print(report.failed_small(small, rig.baseline.sample))
-  saved.Case.with_sample(small.baseline.sample, small.finding.failure.steps)
+  case = saved.Case.with_sample(small.baseline.sample, small.finding.failure.steps)
+  (case, small.baseline.answer.output == rig.baseline.answer.output)
 }
 
 // Returns the sample, and the steps of the case to replay if there is one.
@@ -245,7 +248,7 @@ fn Options.planned_trials(self, baseline: Baseline) -> List<Trial> {
   plan.trials(baseline.sample, baseline.answer.output.size, settings)
 }
 
-fn Options.save_case(self, case: saved.Case) {
+fn Options.save_case(self, case: saved.Case, has_same_output: Bool) {
   claim before saved.Case.encode(encoded) { encoded == case }
   claim if succeeds and @save is not none { saved.Case.encode called and io.save_or_print called }
 
@@ -255,16 +258,22 @@ fn Options.save_case(self, case: saved.Case) {
   }
 
   io.save_or_print(file.path(), add => add("{case.encode()}\n"))
-  Console.print("Saved. To replay it:\n  {@replay_line(file)}")
+  Console.print("Saved. To replay it:\n  {@replay_line(file, has_same_output)}")
 }
 
-fn Options.replay_line(self, case_file: cli.File) -> Text {
+fn Options.replay_line(self, case_file: cli.File, has_same_output: Bool) -> Text {
   var line = "pipetest"
   if not @shrink_sample and @input is some(input) {
     line.add(" --input={shell.quote(input.text())}")
   }
 
   line.add(" --replay={shell.quote(case_file.text())}")
+
+  // The file is for the whole sample. If a smaller one has another output, no fix could match it.
+  if has_same_output and @expected is some(file) {
+    line.add(" --expect={shell.quote(file.text())}")
+  }
+
   if @timeout is some(limit) { line.add(" --timeout={limit}") }
   if @max_output != usual_max_output { line.add(" --max-output={@max_output}") }
   line.add(" -- {shell.quote(@command.text())}")
