@@ -78,13 +78,15 @@ fn test_command(options: Options) -> Status {
     if search.run returned none { result == :passed } else { result == :failed }
   }
 
-  // It's only left out if the calm output isn't the expected one.
+  // There's a search unless the calm output isn't the expected one, and then nothing is saved.
   claim if succeeds {
     (search.run.calls.size == 1 and search.run returned _)
       or any Options.read_expected returned some(expected) {
         any calm.record returned baseline { baseline.answer.output != expected }
       }
   }
+
+  claim before io.save_or_print(_, _) { search.run returned some(_) }
 
   claim before search.run(_, trials, _) {
     not trials.is_empty()
@@ -110,6 +112,20 @@ fn test_command(options: Options) -> Status {
 
   claim before search.run(rig, _, _) { Bench.new returned rig }
 
+  // The expected output is read once, before any run, and the search is judged by just those bytes.
+  claim Options.read_expected.calls.size <= 1
+  claim before subject.run(_, _) { Options.read_expected returned _ }
+  claim before search.run(rig, _, _) {
+    options.expected is none or Options.read_expected returned some(rig.baseline.answer.output)
+  }
+
+  // The harm: a command passes, although one of its runs printed something else.
+  claim if succeeds and result == :passed and options.expected is not none {
+    any Options.read_expected returned some(expected) {
+      every subject.run(_, _) returned run { run.shows(expected) }
+    }
+  }
+
   // A calm run has the user's time limit, or else 30 s.
   claim before calm.record(_, _, limits) {
     every stops: Size { limits.time_after(stops) == (options.timeout else 30s) }
@@ -126,6 +142,16 @@ fn test_command(options: Options) -> Status {
       case.sample_base64 is none
         and any search.run returned some(finding) { case.steps == finding.failure.steps }
     }
+  }
+
+  // A replay is only held to the expected output if that's the calm output of its case.
+  claim before Options.save_case(_, _, has_same_output) {
+    options.expected is none
+      or any Options.read_expected returned some(expected) {
+        has_same_output == every search.with_small_sample returned small {
+          small.baseline.answer.output == expected
+        }
+      }
   }
 
   (sample, saved_steps) = options.read_inputs()
@@ -197,6 +223,11 @@ fn Options.read_inputs(self) -> (List<u8>, List<Step>?) {
 }
 
 fn Options.read_expected(self) -> List<u8>? {
+  claim if succeeds { (result is none) == (@expected is none) }
+  claim if succeeds and result is some(bytes) and @expected is some(named) {
+    any io.read(from, _) returned held { from == named.path() and held == bytes }
+  }
+
   file = try @expected
   contents = io.read(file.path())
   if @would_overwrite_file(file.path(), contents) {

@@ -43,6 +43,11 @@ pub fn run(rig: Bench, trials: [Trial], effort: Effort) -> Finding? {
     every trial in trials { Bench.attempt(steps: trial.steps) returned none }
   }
 
+  // Each run printed the calm output, as far as it was read.
+  claim if succeeds and result is none {
+    every subject.run(_, _) returned tried { tried.shows(rig.baseline.answer.output) }
+  }
+
   // Trials, replays and tries at shrinking all have the same sample, calm answer and limits.
   claim before Bench.attempt(used, _) {
     used.baseline.sample == rig.baseline.sample

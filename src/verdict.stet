@@ -13,6 +13,11 @@ pub data Run {
   elapsed: Duration = 0s,     // without any time in which the tester was held up
 }
 
+// Whether the run printed just this output, or the start of it if the reader left.
+pub spec fn Run.shows(self, output: [u8]) -> Bool {
+  @output == output or (@reader_left and output.starts_with(@output))
+}
+
 // What the command gives when nothing is awkward.
 pub data Answer { output: List<u8>, exit_code: Int }
 
