@@ -8,6 +8,9 @@ set -eu
 expect_exit 0 -i large cat
 expect_text out "PASS"
 
+expect_exit 1 -i large --expect large head -c -1
+expect_text out 'The outputs part after 50,092,794 bytes, in line 6401001:'
+
 expect_exit 1 -i large "$python" -S "$filters" decodes_each_read
 expect_text out 'cut the input after 50,088,900 bytes, inside a character'
 
