@@ -44,7 +44,7 @@ times, with your rights, so it has to be safe to repeat.
 | Exit code | Verdict |
 |-|-|
 | 0 | PASS: no schedule showed a fault |
-| 1 | FAIL: one changed the output or the exit code, or made the command crash or hang |
+| 1 | FAIL: one changed the output or the exit code, or made the command crash or hang. Or the calm output isn't the one in `--expect` |
 | 2 | A wrong option, a file that can't be read or saved, or a command that has no calm answer |
 | 3 | UNSTABLE: calm runs disagree, so no schedule is blamed |
 
@@ -109,13 +109,39 @@ between CR and LF. An awkward run has the same splits, and its own steps as well
 A filter that breaks even at a calm split has that in its calm answer, and may pass. If yours needs
 several lines or a longer one in each read, try a sample that fits in one piece.
 
+## Giving the right output
+
 A filter that's wrong on every pipe can pass too, such as one that takes its input's size from
 `fstat`. Calm runs don't use a file, because sound commands such as `wc` and `gzip` answer
-differently on one. So compare the two answers by hand, with your filter in place of `sort`:
+differently on one. So give `--expect` a file with the exact bytes that yours should print, which may
+be none. This filter only works on a file:
 
-    sort < /tmp/sample.txt > /tmp/from-file; echo "exit code $?"
-    cat /tmp/sample.txt | sort > /tmp/from-pipe; echo "exit code $?"
-    cmp /tmp/from-file /tmp/from-pipe
+    echo 'if [ -f /dev/stdin ]; then cat; fi' > /tmp/filter.sh
+    sh /tmp/filter.sh < /tmp/sample.txt > /tmp/right.txt
+    pipetest --input /tmp/sample.txt --expect /tmp/right.txt sh /tmp/filter.sh
+
+It fails at once, with exit code 1:
+
+    3 calm runs agree: 0 bytes of output, exit code 0
+
+    FAIL: even a calm run gives the wrong output.
+      expected  25 bytes of output
+      calm      0 bytes of output, exit code 0
+    The outputs part after 0 bytes, in line 1:
+      expected  caf\xc3\xa9 au lait\r\nl...
+      calm      <end>
+                ^
+    No schedule was tried, so there's no case to save.
+
+If the calm runs do print those bytes, pipetest says `That's the expected output.` and goes on with
+the search or the replay. The right exit code is still the calm one.
+
+- The file is read once, before any run. If it can't be read, or `--save` would overwrite it,
+  pipetest exits with 2.
+- A saved case holds nothing of the file, so the replay line repeats the option.
+- The file is the output for your whole sample. Under `--shrink-sample`, a smaller one still goes by
+  its own calm runs, and the replay line leaves the option out if they print something else. Then
+  check your fix on the whole sample too.
 
 ## Schedules
 
@@ -175,7 +201,10 @@ The verdict:
   is refused for complaining.
 - A command only passes once every planned schedule, or the saved one, has been run and had no
   fault. There's always at least one. Once the options are accepted, the tester exits with 0 only
-  for that, and with 1 only if a schedule failed.
+  for that, and with 1 only if a schedule failed or the calm output isn't the expected one.
+- With `--expect`, a command only passes if every run printed just the bytes that were read from that
+  file, or the start of them if the reader left. They're read before any run. If the calm output is
+  anything else, there's no search and nothing is saved.
 
 The input:
 - Each write to the command carries on through the sample from where the last one ended, and the
@@ -239,5 +268,6 @@ taken for a hang or a slow command, and that the tester always finishes.
 
 The choice of schedules, that a slow starter meets their waits, how small a shrunk case or sample
 gets, that a step only goes with its line, that a saved case fails again, the checks on it, that
-`--save` spares the sample and the replayed case, exit codes 2 and 3 and the wording of the report are
-only tested too. A PASS means that these schedules found no fault, and not that none could.
+`--save` spares the sample, the replayed case and the expected output, exit codes 2 and 3, the replay
+line and the wording of the report are only tested too. A PASS means that these schedules found no
+fault, and not that none could.
