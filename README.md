@@ -194,24 +194,24 @@ The verdict:
 - The reader only counts as having left if it closed the pipe, at a place where the schedule has a
   hang-up, and the command wasn't seen to have exited. So a schedule with no hang-up passes nothing
   but the whole calm answer.
-- A calm answer is only recorded if all the first calm runs gave it, and a calm run has no steps. The
-  verdict is only FAIL after the calm runs were checked again, and never if a check found one that
-  disagrees. A smaller sample whose first calm runs disagree has no answer, and is passed over.
+- A calm answer is only recorded if all the first calm runs gave it, and a calm run has no steps. A
+  smaller sample whose first calm runs disagree has no answer, and is passed over.
+- A schedule is only blamed after further calm runs, and never if one of those disagrees.
 - No calm answer is recorded if the first calm runs all fail with a complaint, and no other command
   is refused for complaining.
 - A command only passes once every planned schedule, or the saved one, has been run and had no
   fault. There's always at least one. Once the options are accepted, the tester exits with 0 only
   for that, and with 1 only if a schedule failed or the calm output isn't the expected one.
 - With `--expect`, a command only passes if every run printed just the bytes that were read from that
-  file, or the start of them if the reader left. They're read before any run. If the calm output is
-  anything else, there's no search and nothing is saved.
+  file, or the start of them if the reader left. They're read before any run. If the first calm runs
+  agree on any other output, there's no search and nothing is saved.
 
 The input:
 - Each write to the command carries on through the sample from where the last one ended, and the
   writer only signals the end of input once all of it is written.
 - No write runs past a cut or a pause, even if only part of it goes in. Such a step is only passed
-  once the pipe was seen to be empty, unless the command has been overdue (NOTES.md), and nothing is
-  written during a pause.
+  once the pipe was seen to be empty, unless the command has been overdue (see "The time limit").
+  Nothing is written during a pause.
 - The pieces are chosen as "Calm runs" says. No piece ends inside a valid character, between CR and
   LF, or inside a line of at most 65,536 bytes, and that includes the smaller ones that a command is
   offered once it's overdue. Each write offers all up to the piece's end or the schedule's next step,
@@ -230,29 +230,33 @@ The output, and the end of a run:
 - A run's exit code or signal is the one that the system gave, and it only has one once the output
   has ended or the reader has left.
 - A run is only called hung once the time limit, as far as it has grown, has passed since the last
-  write, cut, pause, stall or hang-up, and since the last output that was counted as progress. More
-  of the calm answer is always counted, and each count uses up some of that answer. Apart from the
-  first, each extra chance that an overdue command gets uses up some input or a step.
+  write, cut, pause, stall or hang-up. In an awkward run, printing more of the calm answer restarts
+  the limit too, but no byte of that answer counts twice.
+- An overdue command gets one more chance. Each further one uses up some input or a step.
 - After a run, the tester goes on killing until the system lists no children but those that it had
   before the run, which it spares. If that takes too long, there's no verdict.
-- A run makes no blocking read or write on the command's pipes, and only waits for a command that's
-  been seen to end.
+- A run never asks to wait in a read or a write on the command's pipes, and only collects a command
+  that's been seen to end. That doesn't rule out a deadlock: Linux still holds the tester up, past
+  any time limit, while the command waits in `splice` between one of those pipes and a socket
+  (REVIEWS.md, bug 1).
 
 The case:
 - Until its sample is shrunk, the case comes from a schedule that failed, by nothing but dropping
   steps, shortening waits and turning pauses into cuts. No step moves, and no wait grows.
-- The replays that are reported are runs of that case. It's the one that's saved, and its JSON
-  decodes to the same case.
+- The replays that are reported are runs of that case. It's the one that's turned into JSON for
+  `--save`, and that JSON decodes to the same case. Writing it to the file is only tested.
 
 A smaller sample:
 - It's one or more whole lines of yours, in order, under their own numbers. Each of its steps is one
   that the case had, and a cut or a pause follows the same byte. There's at least one step, and
   neither the number of steps nor their total wait grows.
 - It's only kept once it has failed twice against calm runs of its own bytes, which had your
-  sample's exit code.
+  sample's exit code. It may not fail again: a case with a hang-up can shrink until it only fails by
+  chance (REVIEWS.md, bug 2).
 - Trying smaller samples never ends the tester, unless a run can't be carried out or is interrupted.
-  If none is kept, the failure is reported as it was.
-- The saved case holds just those bytes and steps, and a replay runs what its case holds.
+  If none is kept, the failure is reported as it was. The last one that's kept is replayed, and if
+  its calm runs disagree then, no case is shown or saved.
+- The small case holds just those bytes and steps, and a replay runs what its case holds.
 
 ## What's only tested
 
@@ -264,7 +268,7 @@ cuts, stalls and hang-ups land where the schedule says, and that no process is l
 
 Also only tested, there or on fake pipes in simulated time: that a clog leaves the right room, that a
 complaint is noticed, that a hang or a flood is noticed in time, that suspending the tester isn't
-taken for a hang or a slow command, and that the tester always finishes.
+taken for a hang or a slow command, and that the tester finishes.
 
 The choice of schedules, that a slow starter meets their waits, how small a shrunk case or sample
 gets, that a step only goes with its line, that a saved case fails again, the checks on it, that
