@@ -78,3 +78,68 @@ I saw each of these. They follow from the rules as written, but could hurt a use
   `ignores_short_writes` of test/filters.py took 344 s on a busy machine, with no sign of progress.
   Interrupting it loses the failure that was found, since nothing has been shown or saved yet.
 - If the report can't be written, as on a full disk, the exit code is 101, which README.md lacks.
+
+## 2027-01-07, at 17f0593
+
+I looked where the last review didn't. I tried what the command inherits (variables, limits, signal
+masks, odd arguments); few descriptors, and 3,000 runs with 64 of them; Node filters; wrappers that
+log standard error, start a session or signal their group or parent; a leftover whose main thread has
+exited; samples of up to 2.3 GB and a 160 MB case; a late hang and a slow first run; removing
+pipetest while it runs; and whether cases repeat without `--shrink-sample`. I found two more bugs. The
+two above are still open, as no code has changed since.
+
+### Bug 3: a command that always fails with a complaint gets a PASS if it logs its standard error
+
+This `wrap.sh` puts a time on its error messages, and has a mistyped script name:
+
+    exec 2> >(python3 stamp.py >&2)
+    awk -f mistyped.awk
+
+`stamp.py` is:
+
+    import sys, time
+    for line in sys.stdin: print(time.strftime("%T"), line, end="")
+
+Run:
+
+    printf 'a\nb\n' > sample
+    pipetest -i sample bash wrap.sh
+
+**Right:** exit code 2, with "even in calm runs, the command complains and fails", as it gets without
+the first line. Rule 8 of NOTES.md says that such a command never gets a PASS. In a shell's pipeline
+it exits with 2, and `awk: cannot open mistyped.awk` came on its standard error in 20 runs of 20.
+
+**Seen,** in 10 tries of 10: `3 calm runs agree: 0 bytes of output, exit code 2`, and then
+`PASS: no fault in 18 awkward runs.` and exit code 0. The complaint is never shown, so a filter that
+never ran is reported as sound. A replay passes too. With `sed 's/^/log: /'` as the logger, the
+verdict is a matter of chance: it passed in 1 try of 50. NOTES.md does say that what remains after a
+run is killed, but rule 8 makes no exception for that.
+
+### Bug 4: a filter that's quiet while it reads takes minutes on a large sample
+
+    seq 23000000 > sample    # 196 MB
+    time pipetest -i sample wc -l
+
+**Right:** seconds. `cat sample | wc -l` takes 0.2 s. On this sample pipetest passes `cat` in 12 to
+17 s, and `sh -c 'tee /dev/stderr | wc -l'` in 11 to 15 s. That one has the same answer and as many
+schedules as `wc -l`, and more work to do.
+
+**Seen,** in 2 tries of 2, on an idle machine: a PASS after 114 s and 117 s, with the processor in use
+for about a tenth of that time. `cksum` on 2.3 GB took 13 minutes, even with `--mixtures 1`.
+
+### Gaps for the owner to decide
+
+I saw each of these too.
+
+- A hang that only shows at the end of the input is slow to report by default, since the limit has
+  grown by then. A Python filter that hangs there if a read ever ended in CR took 9 minutes on 3,000
+  CRLF lines (17 KB), and 65 s with `--timeout 2s`. The report doesn't suggest that option.
+- One slow first run, as when a cache is cold, lengthens every late start and full pipe. `cat` behind
+  a single 10 s warm-up took 135 s on a 25-byte sample.
+- A `--save` in a missing folder, or onto a folder, is only refused after the search and shrinking.
+  The failure is shown, but the case isn't kept, and the exit code is 2 in place of 1.
+- A case can be chancy without `--shrink-sample` too (see bug 2). A filter that takes 1 ms of silence
+  for the end is blamed on bare cuts, before any pause is tried. Two reports of three called that
+  intermittent, and each case passed 2 or 3 of 20 replays. At 2 ms the case is a pause, and is steady.
+- In an edited case, `{"clog":[100,300]}` is reported as "full but for 100 bytes", but even a 4-byte
+  write finds no room. With 4096 it does. README.md doesn't say that room comes in whole pages.
