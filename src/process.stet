@@ -1,4 +1,5 @@
 // Runs the real command. One loop serves its three pipes, and never waits on any one of them.
+import clock { Timer }
 import exec
 import net
 import system
@@ -203,7 +204,7 @@ fn Streams.serve(
     // Nothing announces that a pipe has been emptied, so the loop looks again soon after a write,
     // and less often as time passes. That's how it notices an exit too, since a wait for the child
     // would return at once, again and again, if the child had been suspended.
-    @wait_for_output(now, (idle.abs() / 4).clamp(50us, 2ms))
+    @wait_for_output(now, (idle.abs() / 4).clamp(10us, 2ms))
   }
 
   fail CannotTest { reason: "interrupted" }
@@ -214,9 +215,11 @@ fn Streams.wait_for_output(self, now: MonotonicTime, longest: Duration) {
   if @output.wants_input(now) { targets.push(:readable(@output.pipe.read_end.id())) }
   if @errors.is_reading { targets.push(:readable(@errors.pipe.read_end.id())) }
 
+  // A time limit or `tasks.sleep` would round the wait up to a millisecond.
   if targets.is_empty()
-      or tasks.limit_waits(longest, () => Exec.wait_for_any(targets)) is :unknown {
-    _ = tasks.sleep(longest)
+      or tasks.cancel_when(() => Exec.wait_for_any(targets), () => { _ = Timer.sleep(longest) })
+        is :unknown {
+    _ = Timer.sleep(longest)
   }
 }
 
