@@ -4,6 +4,7 @@ import json
 import os
 import select
 import signal
+import socket
 import sys
 import termios
 import time
@@ -205,6 +206,22 @@ def stays_a_byte_behind():
                 print(len(data) + unread, file=log)
                 data += os.read(0, unread - 1)
     os.write(1, data + read_all())
+
+
+# Starts cat with a socket for one of its streams, and returns the socket's other end.
+def socket_to_cat(stream):
+    ours, theirs = socket.socketpair()
+    if os.fork() == 0:
+        os.dup2(theirs.fileno(), stream)
+        os.execvp("cat", ["cat"])
+    theirs.close()
+    return ours.detach()
+
+
+def splices_its_output():
+    source = socket_to_cat(1)
+    while os.splice(source, 1, 1 << 16):
+        pass
 
 
 globals()[sys.argv[1]]()

@@ -1,0 +1,28 @@
+#!/bin/sh
+# Linux locks a pipe for as long as a process waits in splice between it and a socket.
+set -eu
+. "$(dirname "$0")/helpers.sh"
+
+# A tester that has deadlocked is ended, and then has an exit code that no check expects.
+tester=$PROGRAM
+bounded() { timeout -s KILL 40 "$tester" "$@"; }
+PROGRAM=bounded
+
+printf 'a\nb\n' > lines
+write_case lines '{"pause":[2,200]}'
+expect_exit 0 -i lines --runs 2 --replay case "$python" -S "$filters" splices_its_output
+expect_output '2 calm runs agree: 4 bytes of output, exit code 0
+  ok    the saved case (1 step)
+  ok    the saved case (1 step)
+PASS: no fault in 2 awkward runs.'
+
+expect_exit 0 -i lines --timeout 1s "$python" -S "$filters" splices_its_output
+
+cat > stuck.py << 'END'
+import os, socket, signal
+signal.alarm(8)
+a, b = socket.socketpair()
+os.splice(b.fileno(), 1, 65536)
+END
+expect_exit 2 -i lines --runs 2 --timeout 1s "$python" -S stuck.py
+expect_text err "doesn't finish"
