@@ -224,4 +224,20 @@ def splices_its_output():
         pass
 
 
+def splices_its_input():
+    sink = socket_to_cat(0)
+    while os.splice(0, sink, 1 << 16):
+        pass
+
+
+def splices_its_errors():
+    ours, theirs = socket.socketpair()
+    if os.fork() == 0:
+        os.dup2(theirs.fileno(), 2)
+        os.execvp("sh", ["sh", "-c", "echo starting >&2; cat"])
+    theirs.close()
+    while os.splice(ours.fileno(), 2, 1 << 16):
+        pass
+
+
 globals()[sys.argv[1]]()

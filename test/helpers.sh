@@ -18,6 +18,13 @@ expect_exit() {
   [ "$code" = "$expected_code" ] || fail "$*: expected exit code $expected_code, but got $code"
 }
 
+# From now on, a tester that has deadlocked is given up on, with an exit code that no check expects.
+limit_tester() {
+  tester=$PROGRAM
+  limited() { timeout -s KILL 60 "$tester" "$@"; }
+  PROGRAM=limited
+}
+
 expect_text() {
   grep -qF -- "$2" "$1" || fail "expected '$2' in $1"
 }

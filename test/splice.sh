@@ -2,11 +2,7 @@
 # Linux locks a pipe for as long as a process waits in splice between it and a socket.
 set -eu
 . "$(dirname "$0")/helpers.sh"
-
-# A tester that has deadlocked is ended, and then has an exit code that no check expects.
-tester=$PROGRAM
-bounded() { timeout -s KILL 40 "$tester" "$@"; }
-PROGRAM=bounded
+limit_tester
 
 printf 'a\nb\n' > lines
 write_case lines '{"pause":[2,200]}'
@@ -17,6 +13,13 @@ expect_output '2 calm runs agree: 4 bytes of output, exit code 0
 PASS: no fault in 2 awkward runs.'
 
 expect_exit 0 -i lines --timeout 1s "$python" -S "$filters" splices_its_output
+
+# A sound relay passes every schedule, whichever stream it locks, and with all of its pipes full.
+seq 120000 > large
+for stream in input output errors; do
+  expect_exit 0 -i large --pause 20ms --mixtures 2 "$python" -S "$filters" splices_its_$stream
+  expect_text out '3 calm runs agree: 728,895 bytes of output, exit code 0'
+done
 
 cat > stuck.py << 'END'
 import os, socket, signal
