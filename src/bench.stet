@@ -53,7 +53,7 @@ pub type Failure {
 pub fn Bench.attempt(self, steps: [Step]) -> Failure? {
   claim if succeeds { subject.run.calls.size == 1 }
   claim before subject.run(sample, _, limits, answer) {
-    sample == @baseline.sample and limits == @limits and answer == @baseline.answer.output
+    sample == @baseline.sample and limits == @limits and answer == @baseline.answer
   }
 
   claim if succeeds {
@@ -75,7 +75,7 @@ pub fn Bench.attempt(self, steps: [Step]) -> Failure? {
     }
   }
 
-  run = subject.run(@baseline.sample, steps, @limits, @baseline.answer.output)
+  run = subject.run(@baseline.sample, steps, @limits, @baseline.answer)
   fault = try verdict.judge(@baseline.answer, run)
   Failure { steps: copy steps, run, fault }
 }

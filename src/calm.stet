@@ -1,13 +1,13 @@
 // The calm runs, which say what the right answer is, or that there isn't one.
-import ./subject { CannotTest, Limits }
+import ./subject { CannotTest, Limits, Sample, SharedAnswer }
 import ./verdict { Answer, Run }
 
 pub type RunCount = Int where 2 <= it <= 1000
 
 // Only `record` makes one, so to have a Baseline is to know that its sample's calm runs agreed.
 pub type Baseline {
-  pub readonly sample: List<u8>,
-  pub readonly answer: Answer,
+  pub readonly sample: Sample,
+  pub readonly answer: SharedAnswer,
   pub readonly error_tail: List<u8>,
   pub readonly slowest: Duration,
   pub readonly limits: Limits,
@@ -22,12 +22,12 @@ pub data Complaint { exit_code: Int, error_tail: List<u8> }
 // Every calm run hung, was killed or printed too much.
 pub data NoAnswer { reason: Text }
 
-pub fn record(take sample: List<u8>, runs: RunCount, limits: Limits) -> Baseline {
+pub fn record(sample: Sample, runs: RunCount, limits: Limits) -> Baseline {
   claim before subject.run(fed, steps, given) {
-    fed == old sample and steps.is_empty() and given == limits
+    fed == sample and steps.is_empty() and given == limits
   }
 
-  claim if succeeds { result.sample == old sample and result.limits == limits }
+  claim if succeeds { result.sample == sample and result.limits == limits }
   claim if succeeds {
     subject.run.calls.size == runs
       and every subject.run(_, _) returned run { gives(run, result.answer) }
@@ -75,7 +75,7 @@ pub fn record(take sample: List<u8>, runs: RunCount, limits: Limits) -> Baseline
 
   Baseline {
     sample,
-    answer: Answer { output: first.output, exit_code },
+    answer: Frozen.of(Answer { output: first.output, exit_code }),
     error_tail: first.error_tail,
     slowest,
     limits,

@@ -1,17 +1,17 @@
-import ./fakes { Scripted, run_of }
+import ./fakes { Scripted, run_of, sample_of }
 import ./subject { Subject }
 import ./verdict { Ending }
 
 const limits = Limits { time: 1s, output_bytes: 100 }
 
 fn record_of(runs: List<Run>) -> Baseline {
-  with Subject = Scripted { runs } { record([], 3, limits) }
+  with Subject = Scripted { runs } { record(sample_of(""), 3, limits) }
 }
 
 test "runs that agree give the answer, whatever they print on standard error" {
   slow = Run { ..run_of("a", :exited(1)), error_tail: copy "note".bytes, elapsed: 2s }
   baseline = record_of([run_of("a", :exited(1)), slow, run_of("a", :exited(1))])
-  expect baseline.answer == Answer { output: ['a'], exit_code: 1 }
+  expect baseline.answer.value == Answer { output: ['a'], exit_code: 1 }
   expect baseline.slowest == 2s
 }
 

@@ -2,18 +2,26 @@
 import ./bench { Bench }
 import ./calm
 import ./schedule { Step }
-import ./subject { Limits, Subject }
+import ./subject { Limits, Sample, SharedAnswer, Subject }
 import ./verdict { Ending, Run }
 
 pub fn run_of(output: Str, ending: Ending = :exited(0)) -> Run {
   Run { output: copy output.bytes, ending }
 }
 
+pub fn sample_of(text: Str) -> Sample { Frozen.of(copy text.bytes) }
+
 // Gives these runs in turn, and then the last one again and again.
 pub type Scripted { pub runs: List<Run>, pub count: Int = 0 }
 
 pub Scripted is Subject {
-  fn run(edit self, _sample: [u8], _steps: [Step], _limits: Limits, _answer: [u8]) -> Subject.run {
+  fn run(
+    edit self,
+    _sample: Sample,
+    _steps: [Step],
+    _limits: Limits,
+    _answer: SharedAnswer?,
+  ) -> Subject.run {
     @count += 1
     :finished(@runs[min(@count, @runs.size) - 1])
   }
@@ -27,7 +35,7 @@ pub fn bench_for(
   sample: Str = "a\nb\n",
 ) -> Bench {
   with Subject = Scripted { runs: [Run { ..run_of(output), elapsed: calm_run }] } {
-    Bench.new(calm.record(copy sample.bytes, 2, Limits { time: 1s, output_bytes: 100 }), timeout)
+    Bench.new(calm.record(sample_of(sample), 2, Limits { time: 1s, output_bytes: 100 }), timeout)
   }
 }
 
@@ -36,7 +44,13 @@ pub fn bench_for(
 pub type Fragile { pub needed: List<Step> }
 
 pub Fragile is Subject {
-  fn run(self, _sample: [u8], steps: [Step], _limits: Limits, _answer: [u8]) -> Subject.run {
+  fn run(
+    self,
+    _sample: Sample,
+    steps: [Step],
+    _limits: Limits,
+    _answer: SharedAnswer?,
+  ) -> Subject.run {
     breaks = @needed.all(wanted => steps.any(step => covers(step, wanted)))
     :finished(run_of(if breaks { "wrong" } else { "right" }))
   }
@@ -50,18 +64,24 @@ fn covers(step: Step, wanted: Step) -> Bool {
 
 // A bench for whichever command is in use.
 pub fn bench_of(sample: Str) -> Bench {
-  Bench.new(calm.record(copy sample.bytes, 2, Limits { time: 1s, output_bytes: 100 }), none)
+  Bench.new(calm.record(sample_of(sample), 2, Limits { time: 1s, output_bytes: 100 }), none)
 }
 
 // Copies its sample, unless that has each of the needed texts and is cut just after a "!".
 pub type Picky { pub needed: List<Text> = [] }
 
 pub Picky is Subject {
-  fn run(self, sample: [u8], steps: [Step], _limits: Limits, _answer: [u8]) -> Subject.run {
+  fn run(
+    self,
+    sample: Sample,
+    steps: [Step],
+    _limits: Limits,
+    _answer: SharedAnswer?,
+  ) -> Subject.run {
     breaks = @needed.all(text => sample.contains(text))
       and steps.any(step => step is :cut(at) and sample.get(at - 1) == '!')
     :finished(
-      if breaks { run_of("wrong") } else { Run { output: copy sample, ending: :exited(0) } }
+      if breaks { run_of("wrong") } else { Run { output: copy sample.value, ending: :exited(0) } }
     )
   }
 }

@@ -101,7 +101,7 @@ fn test_command(options: Options) -> Status {
 
   // The command gets the sample that was read, and is judged by its own calm runs.
   claim before search.run(rig, _, _) {
-    given = rig.baseline.sample
+    given = rig.baseline.sample.value
     (options.input is none or io.Reader.read_all returned given)
       and (options.replay is none or any saved.load returned replay { replay.sample == given })
   }
@@ -162,7 +162,10 @@ fn test_command(options: Options) -> Status {
   expected_output = options.read_expected()
 
   with Subject = Process.new(options.command.setting(), options.arguments.texts()) {
-    rig = Bench.new(calm.record(sample, options.runs, options.calm_limits()), options.timeout)
+    rig = Bench.new(
+      calm.record(Frozen.of(sample), options.runs, options.calm_limits()),
+      options.timeout,
+    )
     print(report.baseline(rig.baseline, options.runs))
 
     // Once the calm output is known to be the expected one, it stands for it in the search.

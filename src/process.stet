@@ -9,7 +9,7 @@ import ./leftovers
 import ./progress { Progress }
 import ./readers { ErrorReader, OutputReader }
 import ./schedule { Step }
-import ./subject { CannotTest, Limits, Subject }
+import ./subject { CannotTest, Limits, Sample, SharedAnswer, Subject }
 import ./verdict { Ending, Run }
 import ./watchdog { Watchdog }
 
@@ -21,7 +21,13 @@ pub fn Process.new(program: Setting, arguments: [Text]) -> Process {
 }
 
 pub Process is Subject {
-  fn run(self, sample: [u8], steps: [Step], limits: Limits, answer: [u8]) -> Subject.run {
+  fn run(
+    self,
+    sample: Sample,
+    steps: [Step],
+    limits: Limits,
+    answer: SharedAnswer?,
+  ) -> Subject.run {
     // The record is that of one run, made just as it was asked for.
     claim Process.run_once.calls.size <= 1
     claim before Process.run_once(_, fed, asked, given, expected) {
@@ -56,7 +62,13 @@ type Streams {
   timer: Watchdog,
 }
 
-fn Process.run_once(self, sample: [u8], steps: [Step], limits: Limits, answer: [u8]) -> Run {
+fn Process.run_once(
+  self,
+  sample: Sample,
+  steps: [Step],
+  limits: Limits,
+  answer: SharedAnswer?,
+) -> Run {
   // A blocking read or write is how a tester would deadlock.
   claim Net.read never called and Net.write never called
   claim before exec.wait_for_end(_) { last Exec.has_ended returned true }
@@ -64,9 +76,9 @@ fn Process.run_once(self, sample: [u8], steps: [Step], limits: Limits, answer: [
   // The pipes are set up by this schedule, and only the sample and the filler go into them.
   claim before Feeder.open(given) { given == steps }
   claim before OutputReader.open(given) { given == steps }
-  claim before Feeder.advance(_, fed) { fed == sample }
+  claim before Feeder.advance(_, fed) { fed == sample.value }
   claim before Streams.serve(_, _, fed, given, expected) {
-    fed == sample and given == limits and expected == answer
+    fed == sample.value and given == limits and expected == (answer?.output else [])
   }
 
   claim never uses Net.write except [Feeder.advance, OutputReader.open]
@@ -104,7 +116,7 @@ fn Process.run_once(self, sample: [u8], steps: [Step], limits: Limits, answer: [
   streams.input.advance(sample, started_at)
   streams.output.advance(started_at, command_has_exited: false)
   child = @start(streams)
-  ending = streams.serve(child, sample, limits, answer)
+  ending = streams.serve(child, sample, limits, answer?.output else [])
 
   Run {
     output: streams.output.received,

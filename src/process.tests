@@ -2,14 +2,14 @@
 import exec { FakeExec, FakeStreams, Orphan, Script, ScriptStep, Scripts }
 import sim
 import ./bench { Bench, Failure }
-import ./fakes { bench_for }
+import ./fakes { bench_for, sample_of }
 
 with Exec, Scripts = FakeExec.new(), Net = FakeStreams.new()
 
 fn run_script(script: List<ScriptStep>, steps: [Step] = [], sample: Str = "a\nb\n") -> Run {
   Exec.register("filter", Script { steps: script })
   Process.new("filter", [])
-    .run_once(sample, steps, Limits { time: 1s, output_bytes: 100 }, answer: [])
+    .run_once(sample_of(sample), steps, Limits { time: 1s, output_bytes: 100 }, answer: none)
 }
 
 // A scripted command takes its input at once. This makes each write look unread for a while, and
@@ -208,7 +208,7 @@ test "a process that was there before the run is left alone, however the run end
   script: List<ScriptStep> = each([:read_to_end], [:sleep(1h)], [:stdout("x".repeat(101))])
   Exec.register("filter", Script { steps: script })
   with Subject = Process.new("filter", []) {
-    _ = subject.run("a\n", [], Limits { time: 10ms, output_bytes: 100 })
+    _ = subject.run(sample_of("a\n"), [], Limits { time: 10ms, output_bytes: 100 })
   }
 
   expect Exec.orphans.filter(other => other.is_running) == before.filter(other => other.is_running)

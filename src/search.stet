@@ -138,7 +138,7 @@ pub fn with_small_sample(
   claim if succeeds and result.lines.size < result.lines_at_first {
     places = excerpt.origins(result.lines)
     excerpt.are_lines_of(rig.baseline.sample, result.lines)
-      and result.baseline.sample == excerpt.bytes_at(rig.baseline.sample, places)
+      and result.baseline.sample.value == excerpt.bytes_at(rig.baseline.sample, places)
       and excerpt.come_from(result.finding.failure.steps, first.failure.steps, places)
   }
 

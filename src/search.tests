@@ -89,7 +89,7 @@ fn small_search_with(outputs: Str, max_tries: Size = 100) -> SmallFinding {
 
 test "the replays that are reported are of the small case, against its own answer" {
   small = small_search_with("xxaxa" + "bbxx" + "xbbb" + "b".repeat(20))
-  expect small.baseline.sample == "a\n".bytes and small.baseline.answer.output == ['b']
+  expect small.baseline.sample.value == "a\n".bytes and small.baseline.answer.output == ['b']
   expect small.finding.failed_replays == 1 and small.lines_at_first == 2
 }
 
@@ -99,7 +99,7 @@ test "calm runs that disagree between the small case's replays are unstable" {
 
 test "a sample that's passed over leaves the finding as it was, whatever it has upset" {
   small = small_search_with("xxaxa" + "bc")
-  expect small.baseline.sample == "a\nb\n".bytes and small.finding.failed_replays == 2
+  expect small.baseline.sample.value == "a\nb\n".bytes and small.finding.failed_replays == 2
 }
 
 test "with no tries, or a failure that never recurred, the sample is left alone" {

@@ -1,5 +1,5 @@
 import ./calm
-import ./fakes { Fragile, Scripted, bench_for, run_of }
+import ./fakes { Fragile, Scripted, bench_for, run_of, sample_of }
 import ./subject { Limits, Subject }
 import ./verdict { Run }
 
@@ -41,7 +41,7 @@ test "when the tries run out, the smallest case so far is kept" {
 test "a wait isn't shrunk below the length of a calm run" {
   calm_run = Run { ..run_of("right"), elapsed: 150ms }
   rig = with Subject = Scripted { runs: [calm_run] } {
-    Bench.new(calm.record([], 2, Limits { time: 1s, output_bytes: 100 }), none)
+    Bench.new(calm.record(sample_of(""), 2, Limits { time: 1s, output_bytes: 100 }), none)
   }
 
   with Subject = Fragile { needed: [:clog(0, 1)] } {

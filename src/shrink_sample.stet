@@ -106,7 +106,7 @@ fn bench_for(take sample: List<u8>, larger: Bench, settings: Settings) -> Bench?
   claim before calm.record(_, runs, _) { runs == settings.runs }
   claim if fails { subject.run failed _ }
 
-  baseline = calm.record(sample, settings.runs, larger.baseline.limits) catch e {
+  baseline = calm.record(Frozen.of(sample), settings.runs, larger.baseline.limits) catch e {
     match e {
       Unstable(_) | Complaint(_) | NoAnswer(_) => return none
       CannotTest(problem) => fail problem
@@ -136,7 +136,7 @@ spec fn Shrunk.is_same_case(self, other: Shrunk) -> Bool {
 
 // Whether the calm answer is for just the lines that are kept, and their steps gave a fault by it.
 spec fn Shrunk.has_failed(self) -> Bool {
-  @rig.baseline.sample == excerpt.bytes_at(@kept.whole, excerpt.origins(@kept.lines))
+  @rig.baseline.sample.value == excerpt.bytes_at(@kept.whole, excerpt.origins(@kept.lines))
     and @failure.steps == @kept.steps
     and verdict.judge(@rig.baseline.answer, @failure.run) == @failure.fault
 }

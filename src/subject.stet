@@ -1,8 +1,12 @@
 // The command under test, as the rest of the tester sees it. src/process.stet runs a real one.
 import ./schedule { Step }
-import ./verdict { Run }
+import ./verdict { Answer, Run }
 
 const max_growth = 30s
+
+// These may be large, so the threads of a run share them.
+pub type Sample = Frozen<List<u8>>
+pub type SharedAnswer = Frozen<Answer>
 
 pub data Limits {
   time: Duration,                // what the time limit starts at
@@ -20,8 +24,8 @@ pub fn Limits.time_after(self, stops_read: Size) -> Duration {
 }
 
 pub port Subject {
-  // Runs the command once on a sample. `answer` is the calm output, or empty in a calm run.
-  run(sample: [u8], steps: [Step], limits: Limits, answer: [u8]) within forever
+  // Runs the command once on a sample. `answer` is the calm one, or none in a calm run.
+  run(sample: Sample, steps: [Step], limits: Limits, answer: SharedAnswer?) within forever
     -> finished(Run) | failed(Text)
     // The reader only leaves where the schedule says, so a calm run is always on an open pipe.
     claim if result is :finished(record) and record.reader_left {
@@ -32,7 +36,7 @@ pub port Subject {
 // The reason that there's no verdict. It's never the fault of a schedule.
 pub data CannotTest { reason: Text }
 
-pub fn run(sample: [u8], steps: [Step], limits: Limits, answer: [u8] = []) -> Run {
+pub fn run(sample: Sample, steps: [Step], limits: Limits, answer: SharedAnswer? = none) -> Run {
   // Other claims count calls of this function, so each has to be one run of just that schedule.
   claim Subject.run.calls.size == 1
   claim before Subject.run(fed, asked, given, expected) {
