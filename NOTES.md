@@ -17,8 +17,8 @@
    called unstable, and no schedule is blamed.
 5. The case that I'm shown really failed, is no larger than the one first found, and replays as it
    was saved.
-6. The tester never deadlocks, whatever my command does with its streams, and leaves none of its
-   processes running. It kills none that was there before the run.
+6. The tester never deadlocks, whichever calls my command uses on its streams, and leaves none of
+   its processes running. It kills none that was there before the run.
 7. No calm run is split inside a valid character, between CR and LF, or inside a line of at most
    65,536 bytes.
 8. A command whose first calm runs all fail with a complaint never gets a PASS.
@@ -62,6 +62,9 @@
   limit runs out, the pipe is also topped up with whole lines of up to 4,096 bytes, and if any fit,
   the limit starts again. Those smaller pieces move the later splits. A longer line isn't split for
   this (rule 7), so a slow reader of those needs a longer `--timeout`.
+- While a process waits in `splice`, Linux lets nobody else read, write or close that pipe. So its
+  output is seen late, and a hang-up lands late. If that holds up the tester's last look at a stream,
+  the run is stopped or ended 250 ms later than it would have been.
 - A line's size includes its line feed.
 - A late start and a full pipe last for `--pause` and two of the slowest calm run, so that a slow
   starter meets them.

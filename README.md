@@ -225,20 +225,22 @@ The time limit:
   been overdue, and for nothing else. Those are only passed once the pipe was seen to be empty.
 
 The output, and the end of a run:
-- The reader throws away just as many bytes as the tester wrote to clog the pipe. A run's output is
-  all that was read after those, and nothing else. No read goes past a stall, or is made during one.
+- The reader throws away just as many bytes as the tester wrote to clog the pipe. The output that it
+  hands on is all that was read after those, and nothing else. No read goes past a stall, or is made
+  during one.
 - A run's exit code or signal is the one that the system gave, and it only has one once the output
   has ended or the reader has left.
 - A run is only called hung once the time limit, as far as it has grown, has passed since the last
   write, cut, pause, stall or hang-up. In an awkward run, printing more of the calm answer restarts
   the limit too, but no byte of that answer counts twice.
-- An overdue command gets one more chance. Each further one uses up some input or a step.
+- An overdue command gets one more chance. Each further one uses up some input or a step. If the
+  offer of more input is held up, the command has twice the limit. It's never waited for more than
+  250 ms past that.
 - After a run, the tester goes on killing until the system lists no children but those that it had
   before the run, which it spares. If that takes too long, there's no verdict.
-- A run never asks to wait in a read or a write on the command's pipes, and only collects a command
-  that's been seen to end. That doesn't rule out a deadlock: Linux still holds the tester up, past
-  any time limit, while the command waits in `splice` between one of those pipes and a socket
-  (REVIEWS.md, bug 1).
+- The thread that keeps the time limit and kills the command never asks to read, write or close a
+  pipe, and only collects a command that's been seen to end. Each stream has a thread of its own,
+  since Linux holds up even a nonblocking call on a pipe while the command waits on it in `splice`.
 
 The case:
 - Until its sample is shrunk, the case comes from a schedule that failed, by nothing but dropping
@@ -265,6 +267,12 @@ checked on every call that one which gives no count adds nothing. What Linux doe
 only tested, on real processes, by the scripts in test/: that the command gets its arguments and is
 joined to the right pipes, that a piece arrives whole (which needs the usual 64 KiB pipe), that
 cuts, stalls and hang-ups land where the schedule says, and that no process is left behind.
+
+The proofs also stop between threads. They cover what each one posts and what it makes of the others'
+news, but that the news, the output and the exit code get across is only tested. It's checked on
+every run that the reader only left at one of that run's hang-ups. That the tester never deadlocks is
+tested with each stream locked in `splice`. It can't free a pipe that's locked by a process which it
+can't kill, such as a server that the command passed the pipe to.
 
 Also only tested, there or on fake pipes in simulated time: that a clog leaves the right room, that a
 complaint is noticed, that a hang or a flood is noticed in time, that suspending the tester isn't

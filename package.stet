@@ -2,7 +2,14 @@ stet 55 sha384:26ddffcae810c9e652173bd82c143449b901fbec22662ef3d37be99e9c436ea6b
 
 // All that this program may access. If its code needs more, stet check says what to add.
 limits src/main.stet
-  may read $--input, $--expect, $--replay
-  may edit $--save
+  may read $--input, $--expect, $--replay, /proc
+  may edit anything
+  may listen on anything
   may run $1 *
   only src/process may use exec.any_program
+
+  // Stet only lets a program receive a descriptor, as src/handover does from the tester's own
+  // threads, if it may edit and listen anywhere. These lines take that back.
+  nobody may use Net.listen, Net.connect, Sockets.open
+  only src/main may use files except files.read
+  only src/handover may use sockets.receive_descriptors

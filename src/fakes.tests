@@ -1,6 +1,8 @@
 // Stand-ins for the command.
+import net
 import ./bench { Bench }
 import ./calm
+import ./handover { Handover }
 import ./schedule { Step }
 import ./subject { Limits, Sample, SharedAnswer, Subject }
 import ./verdict { Ending, Run }
@@ -83,5 +85,16 @@ pub Picky is Subject {
     :finished(
       if breaks { run_of("wrong") } else { Run { output: copy sample.value, ending: :exited(0) } }
     )
+  }
+}
+
+// A fake pipe can't go through a socket, but any thread can use it as it is.
+pub data DirectHandover {}
+
+pub DirectHandover is Handover {
+  fn pack(self, end: net.Conn) -> Handover.pack { :packed(end.id().into_owner().into_movable()) }
+
+  fn unpack(self, take parcel: net.MovableConn) -> Handover.unpack {
+    :unpacked(parcel.into_conn().into_id())
   }
 }

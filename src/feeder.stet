@@ -8,6 +8,9 @@ import ./pieces
 import ./pipes { Pipe }
 import ./schedule { Step, Stop }
 
+// The time limit only restarts between turns, when the watcher is told of the progress.
+const turn = 1ms
+
 pub type Feeder {
   pub readonly pipe: Pipe,
   pub readonly busy_until: MonotonicTime,  // when it last made progress, or when its pause ends
@@ -16,7 +19,7 @@ pub type Feeder {
   sent: Size = 0,
   piece_end: Size = 0,  // where the latest piece ends
   waits_for_reads: Bool = true,
-  is_closed: Bool = false,
+  pub readonly is_closed: Bool = false,
 }
   // No stop is ever skipped.
   claim every stop in @stops { stop.at >= @sent }
@@ -33,7 +36,7 @@ pub fn Feeder.open(steps: [Step]) -> Feeder {
   Feeder { pipe: pipes.open(), busy_until: Clock.monotonic(), stops }
 }
 
-// Does all that's due without waiting.
+// Does all that's due without waiting, or as much as fits in a turn if the command keeps up.
 pub fn Feeder.advance(edit self, sample: [u8], now: MonotonicTime, is_overdue: Bool = false) {
   claim @waits_for_reads == old @waits_for_reads
   claim if @has_moved_on_from(old self) {
@@ -42,8 +45,13 @@ pub fn Feeder.advance(edit self, sample: [u8], now: MonotonicTime, is_overdue: B
     @busy_until == old @busy_until
   }
 
+  sent_before = @sent
   while not @is_closed and now >= @busy_until and @step(sample, now, is_overdue) {
     invariant @sent >= old @sent and @stops.size <= old @stops.size
+
+    if not is_overdue and sent_before < @sent < sample.size and Clock.monotonic() - now > turn {
+      break
+    }
   }
 }
 

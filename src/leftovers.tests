@@ -1,6 +1,7 @@
 import exec { FakeExec, Orphan, Scripts }
+import system { FakeDisk }
 
-with Exec, Scripts = FakeExec.new()
+with Exec, Scripts = FakeExec.new(), Fs, Disk, FileInfo, FileControl = FakeDisk.new()
 
 test "every process that's new since the run began is killed and reaped" (strays: List<Bool>) {
   server = Orphan { pid: 9000, is_running: true }

@@ -1,5 +1,6 @@
 // pipetest [OPTIONS] COMMAND [ARGUMENT...]
 import cli
+import exec
 import io
 import sockets
 import system
@@ -14,7 +15,11 @@ import ./schedule { Step }
 import ./search { Finding }
 import ./shell
 import ./shrink_sample
+import ./streams
 import ./subject { CannotTest, Limits, Subject }
+
+// The limits have to allow any file (see package.stet), but only the case is ever written.
+claim never uses files except [files.read, exec.start, Options.save_case]
 
 const calm_timeout = 30s
 const usual_max_output = 256
@@ -284,6 +289,7 @@ fn Options.planned_trials(self, baseline: Baseline) -> List<Trial> {
 
 fn Options.save_case(self, case: saved.Case, has_same_output: Bool) {
   claim before saved.Case.encode(encoded) { encoded == case }
+  claim before io.save_or_print(to, _) { @save is some(named) and to == named.path() }
   claim if succeeds and @save is not none { saved.Case.encode called and io.save_or_print called }
 
   file = @save else {
@@ -315,35 +321,38 @@ fn Options.replay_line(self, case_file: cli.File, has_same_output: Bool) -> Text
   line
 }
 
-fn main() -> u8 {
-  // Apart from --help, only a PASS exits with 0, and only a FAIL with 1.
-  claim cli.read<Options> failed _ or test_command called
-  claim if test_command called {
-    (result == 0) == test_command returned :passed
-      and (result == 1) == test_command returned :failed
+fn exit_code_of_test(options: Options) -> u8 {
+  // Only a PASS exits with 0, and only a FAIL with 1.
+  claim (result == 0) == test_command returned :passed
+    and (result == 1) == test_command returned :failed
+
+  (test_command(options).code) catch e {
+    match e {
+      // The signal ends the program in `main`, and whatever it interrupted isn't worth reporting.
+      _ if tasks.is_canceled() => Status.cannot_test.code
+      Unstable(runs) => {
+        print(report.unstable(runs))
+        Status.unstable.code
+      }
+      Complaint(problem) => {
+        io.print_error("pipetest: " + report.complaint(problem).join("\n"))
+        Status.cannot_test.code
+      }
+      CannotTest { reason } | NoAnswer { reason } =>
+        io.report(Status.cannot_test.code, "pipetest: {system.unquoted_line(reason)}")
+      io.Error(problem) => io.report(Status.cannot_test.code, "pipetest: {problem}")
+    }
   }
+}
+
+fn main() -> u8 {
+  claim cli.read<Options> failed _ or test_command called
 
   options = cli.read<Options>("pipetest") catch e { return cli.report(e) }
 
   // A signal cancels the run in progress, which then kills the command.
   (exit_code, received) = sockets.until_signal([:int, :term, :hup, :quit, :xcpu], 10s, () => {
-    (test_command(options).code) catch e {
-      match e {
-        // The signal ends the program below, and whatever it interrupted isn't worth reporting.
-        _ if tasks.is_canceled() => Status.cannot_test.code
-        Unstable(runs) => {
-          print(report.unstable(runs))
-          Status.unstable.code
-        }
-        Complaint(problem) => {
-          io.print_error("pipetest: " + report.complaint(problem).join("\n"))
-          Status.cannot_test.code
-        }
-        CannotTest { reason } | NoAnswer { reason } =>
-          io.report(Status.cannot_test.code, "pipetest: {system.unquoted_line(reason)}")
-        io.Error(problem) => io.report(Status.cannot_test.code, "pipetest: {problem}")
-      }
-    }
+    streams.with_threads(() => exit_code_of_test(options))
   })
 
   if received is some(signal) { Signals.exit_with_signal(signal) }

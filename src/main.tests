@@ -1,6 +1,10 @@
 // These tests run the real main on a simulated machine. The scripts in test/ use real commands.
 import exec { Script }
 import server/scenarios { CommandResult, read_file, run_command, write_file }
+import ./fakes { DirectHandover }
+import ./handover { Handover }
+
+with Handover = DirectHandover {}
 
 fn with_tool(scene: fn()) {
   scenarios.run(main, autostart: false, files: [("in", "a\nb\n")], scene)

@@ -1,14 +1,15 @@
-// Runs the real command. One loop serves its three pipes, and never waits on any one of them.
+// Runs the real command. Its streams are served by other threads, so the one that watches it is
+// never held up by a pipe.
 import clock { Timer }
 import exec
 import net
 import system
 import tasks
-import ./feeder { Feeder }
-import ./leftovers
-import ./progress { Progress }
-import ./readers { ErrorReader, OutputReader }
+import ./board { Board, Stream }
+import ./handover
+import ./leftovers { Bystanders }
 import ./schedule { Step }
+import ./streams
 import ./subject { CannotTest, Limits, Sample, SharedAnswer, Subject }
 import ./verdict { Ending, Run }
 import ./watchdog { Watchdog }
@@ -20,6 +21,7 @@ pub fn Process.new(program: Setting, arguments: [Text]) -> Process {
   Process { command: exec.any_program(program, arguments), name: "{program}" }
 }
 
+// It only works inside `streams.with_threads`.
 pub Process is Subject {
   fn run(
     self,
@@ -36,31 +38,11 @@ pub Process is Subject {
 
     claim if result is :finished(record) { Process.run_once returned record }
 
-    // However a run ends, what it left behind is killed, and what was there before it is spared.
-    claim after Process.run_once(_) returned _ { leftovers.kill called }
-    claim after Process.run_once(_) failed _ { leftovers.kill called }
-    claim if result is :finished(_) { leftovers.kill returned _ }
-    claim before leftovers.bystanders() { Process.run_once never called }
-    claim before leftovers.kill(spared) { leftovers.bystanders returned spared }
-
-    bystanders = leftovers.bystanders() catch e { return :failed(e.reason) }
-    outcome: Subject.run = (:finished(@run_once(sample, steps, limits, answer))) catch e {
-      :failed(e.reason)
-    }
-
-    // Dropping the child has killed it, but not what it left behind if it exited by itself.
-    leftovers.kill(bystanders) catch e { return :failed(e.reason) }
-    outcome
+    (:finished(@run_once(sample, steps, limits, answer))) catch e { :failed(e.reason) }
   }
 }
 
-type Streams {
-  input: Feeder,
-  output: OutputReader,
-  errors: ErrorReader,
-  progress: Progress,
-  timer: Watchdog,
-}
+data Outcome { ending: Ending, elapsed: Duration }
 
 fn Process.run_once(
   self,
@@ -69,177 +51,203 @@ fn Process.run_once(
   limits: Limits,
   answer: SharedAnswer?,
 ) -> Run {
-  // A blocking read or write is how a tester would deadlock.
-  claim Net.read never called and Net.write never called
+  // Any of these on one of the command's pipes is how a tester would deadlock.
+  claim Net.read never called and Net.read_some never called
+  claim Net.write never called and Net.write_some never called and Net.close never called
   claim before exec.wait_for_end(_) { last Exec.has_ended returned true }
 
-  // The pipes are set up by this schedule, and only the sample and the filler go into them.
-  claim before Feeder.open(given) { given == steps }
-  claim before OutputReader.open(given) { given == steps }
-  claim before Feeder.advance(_, fed) { fed == sample.value }
-  claim before Streams.serve(_, _, fed, given, expected) {
-    fed == sample.value and given == limits and expected == (answer?.output else [])
+  // The streams are served by this schedule, sample and answer.
+  claim before streams.start(job) {
+    match job {
+      :feed(fed, given) => fed == sample and given == steps
+      :read_output(given, expected, max_bytes) =>
+        given == steps and expected == answer and max_bytes == limits.output_bytes
+      :read_errors => true
+    }
   }
 
-  claim never uses Net.write except [Feeder.advance, OutputReader.open]
+  claim before wait_for_ending(_, given, _) { given == limits }
+
+  // However a run ends, what it left behind is killed, and what was there before it is spared.
+  claim after Process.watch(_) returned _ { leftovers.kill called }
+  claim after Process.watch(_) failed _ { leftovers.kill called }
+  claim if succeeds { leftovers.kill returned _ }
+  claim before leftovers.bystanders() { Process.watch never called }
+  claim before leftovers.kill(spared) { leftovers.bystanders returned spared }
 
   // The record has the command's own ending, and a hang-up only if the schedule has it.
-  claim if succeeds { Streams.serve returned result.ending }
+  claim if succeeds { wait_for_ending returned result.ending }
   claim if succeeds {
     match result.ending {
       :exited(code) => exec.wait_for_end returned :exited(code)
       :killed(signal) => exec.wait_for_end returned :killed(signal)
-      :overflowed => result.output.size > limits.output_bytes
+      :overflowed => any Board.output() returned some(news) { news.size > limits.output_bytes }
       :hung => true
     }
   }
 
   claim if succeeds and result.reader_left { steps.has(:hang_up(result.output.size)) }
 
-  // Its output is all that the reader took, until the output ended or the reader left.
+  // Its output is what the reader posted, and isn't taken until the reader has ended.
+  claim before Board.take_received() { Board.have_streams_ended returned true }
   claim if succeeds {
-    any Streams.serve(served) returned _ {
-      result.output == served.output.received and result.reader_left == served.output.has_left()
+    any Board.take_received() returned posted {
+      result.output == posted.output and result.reader_left == posted.reader_left
     }
   }
 
-  var streams = Streams {
-    input: Feeder.open(steps),
-    output: OutputReader.open(steps),
-    errors: ErrorReader.open(),
-    progress: Progress { at: Clock.monotonic() },
-    timer: Watchdog { last_look: Clock.monotonic() },
+  bystanders = leftovers.bystanders()
+  Board.clear()
+  streams.start(:feed(sample, copy steps))
+  streams.start(:read_output(copy steps, answer, limits.output_bytes))
+  streams.start(:read_errors)
+  outcome = @watch(limits) catch e {
+    end_run(bystanders)
+    fail e
   }
 
-  // What's due at once is done before the command starts, so that the two can't race.
-  started_at = Clock.monotonic()
-  streams.input.advance(sample, started_at)
-  streams.output.advance(started_at, command_has_exited: false)
-  child = @start(streams)
-  ending = streams.serve(child, sample, limits, answer?.output else [])
+  end_run(bystanders)
+  received = Board.take_received()
+  if received.reader_left and not steps.has(:hang_up(received.output.size)) {
+    panic("what's received is this run's")
+  }
 
   Run {
-    output: streams.output.received,
-    ending,
-    reader_left: streams.output.has_left(),
-    error_tail: copy streams.errors.tail(),
-    elapsed: streams.timer.elapsed(Clock.monotonic()),
+    reader_left: received.reader_left,
+    output: received.output,
+    ending: outcome.ending,
+    error_tail: Board.error_tail() else panic("standard error has been read"),
+    elapsed: outcome.elapsed,
   }
 }
 
-fn Process.start(self, streams: Streams) -> exec.Child {
+// Dropping the child has killed it, but not what it left behind if it exited by itself. Only
+// killing all of those is sure to free a stream that they hold up.
+fn end_run(bystanders: Bystanders) {
+  // The harm: the streams' threads are left waiting, and the tester with them.
+  claim Board.enter(:over) called
+
+  leftovers.kill(bystanders) catch e {
+    Board.enter(:over)
+    fail e
+  }
+
+  Board.enter(:over)
+  wait_for_streams(() => Board.have_streams_ended())
+}
+
+fn wait_for_streams(is_done: nonblocking fn() -> Bool) {
+  _ = board.wait_until(test: () => is_done() or Board.failure() is not none)
+  if Board.failure() is some(failure) { fail failure }
+  if not is_done() { fail interruption() }
+}
+
+// Starts the command once its pipes are ready, and returns when its run is over.
+fn Process.watch(self, limits: Limits) -> Outcome {
+  wait_for_streams(() => Board.has_parcels())
   options = exec.Start {
-    input: :conn(streams.input.pipe.read_end.id()),
-    output: :conn(streams.output.pipe.write_end.id()),
-    error: :conn(streams.errors.pipe.write_end.id()),
+    input: :conn(end_of(:input)),
+    output: :conn(end_of(:output)),
+    error: :conn(end_of(:errors)),
     // As in a shell's pipeline, a process that the command leaves behind may finish the answer.
     group: :tree_until_exit,
   }
 
-  child = match exec.start(@command, options) {
-    :started(started) => started
+  var timer = Watchdog { last_look: Clock.monotonic() }
+  child = @start(options)
+  Board.enter(:running)
+  ending = wait_for_ending(child, limits, edit timer)
+  elapsed = timer.elapsed(Clock.monotonic())
+
+  Board.end_errors(Clock.monotonic())
+  _ = board.wait_until(watchdog.time_to_answer, () => Board.error_tail() is not none)
+  Outcome { ending, elapsed }
+}
+
+fn Process.start(self, options: exec.Start) -> exec.Child {
+  match exec.start(@command, options) {
+    :started(child) => child
     :not_runnable => fail CannotTest { reason: "can't run {@name}: it isn't a program" }
     :failed(cause) => fail CannotTest { reason: "can't run {@name}: {cause}" }
   }
-
-  // The command has its own copies, and the pipes don't end while these are open.
-  Net.close(streams.output.pipe.write_end)
-  Net.close(streams.errors.pipe.write_end)
-  child
 }
 
-// Serves the pipes until the command has exited and its output has ended, or it has to be stopped.
-fn Streams.serve(
-  edit self,
-  child: exec.Child,
-  sample: [u8],
-  limits: Limits,
-  answer: [u8],
-) -> Ending {
+fn end_of(stream: Stream) -> net.ConnId {
+  handover.unpack(Board.take_parcel(stream) else panic("each stream has posted its pipe"))
+}
+
+// Waits until the command has exited and its output has ended, or it has to be stopped.
+fn wait_for_ending(child: exec.Child, limits: Limits, edit timer: Watchdog) -> Ending {
   // A run is only over once the command has exited and its output has ended.
-  claim if succeeds and result is :exited(_) | :killed(_) { @output.is_finished() }
+  claim if succeeds and result is :exited(_) | :killed(_) {
+    last Board.output returned some(news) and news.is_finished
+  }
 
   // The reader is told if the command has exited, so that it doesn't leave one that has.
-  claim before OutputReader.advance(_, _, has_exited) { last Exec.has_ended returned has_exited }
-  claim @output.hang_up_at is none or @output.hang_up_at == old @output.hang_up_at
+  claim before Board.output() {
+    last Exec.has_ended returned false or Board.enter(:exited) called
+  }
+
+  claim before Board.enter(_) { last Exec.has_ended returned true }
 
   // It has only hung if the time limit has passed since the last input, pause, stall or right
-  // output, and the command can't be offered more.
+  // output. If the command could still be offered more, it has passed twice.
   claim if succeeds and result is :hung {
-    any Clock.monotonic() returned now {
-      limit = limits.time_after(@input.stops_read)
-      now - @input.busy_until >= limit
-        and now - @output.busy_until >= limit
-        and now - @progress.at >= limit
-    }
+    last Clock.monotonic() returned now
+      and last Board.input returned some(fed)
+      and last Board.output returned some(read)
+      and now - max(fed.busy_until, read.busy_until)
+        >= limits.time_after(fed.stops_read) * if fed.is_spent { 1 } else { 2 }
   }
 
-  claim if succeeds and result is :hung { last Feeder.offer_more returned false }
-
-  // By then all of its output has been compared with the answer.
-  claim before Progress.note(_, _, expected, now) {
-    expected == answer and last Clock.monotonic() returned now
+  // Until the limit, the schedule's cuts hold.
+  claim before Board.set_overdue(overdue) {
+    overdue is none
+      or (last Clock.monotonic() returned now
+        and last Board.input returned some(fed)
+        and overdue == fed.busy_until
+        and now - fed.busy_until >= limits.time_after(fed.stops_read))
   }
 
-  claim if succeeds and result is :hung {
-    last Progress.note(_, output, _, _) returned _ and output == @output.received
-  }
-
-  // Until then, the schedule's cuts hold.
-  claim before Feeder.offer_more(feeder, _, now) {
-    now - feeder.busy_until >= limits.time_after(feeder.stops_read)
-  }
-
-  // Once the time is up, it only goes on waiting if the command was given another chance.
-  claim before Streams.wait_for_output(waiting) {
-    (last Watchdog.look returned idle and idle < limits.time_after(waiting.input.stops_read))
-      or last Feeder.offer_more returned true
+  // The harm: it goes on waiting for a stream that the command holds up.
+  claim before Timer.sleep(_) {
+    last Watchdog.look returned idle
+      and last Board.input returned some(fed)
+      and idle < limits.time_after(fed.stops_read) * (if fed.is_spent { 1 } else { 2 }) + 250ms
   }
 
   while tasks.yield_now() {
-    now = Clock.monotonic()
     has_exited = Exec.has_ended(child)
-    @output.advance(now, has_exited)
-    @errors.advance()
-    @input.advance(sample, now)
+    if has_exited { Board.enter(:exited) }
+    now = Clock.monotonic()
+    input = Board.input() else panic("a stream posts news before its pipe")
+    output = Board.output() else panic("a stream posts news before its pipe")
+    if Board.failure() is some(failure) { fail failure }
+    if output.size > limits.output_bytes { return :overflowed }
+    if has_exited and output.is_finished { return ending_of(child) }
 
-    if @output.received.size > limits.output_bytes { return :overflowed }
-    if has_exited and @output.is_finished() { return ending_of(child) }
+    // The tester's own delays don't count against the command.
+    busy_until = max(input.busy_until, output.busy_until)
+    idle = timer.look(now, busy_until)
+    limit = limits.time_after(input.stops_read)
+    has_seen_output = output.is_finished or output.looked_at - busy_until >= limit
+    if idle >= watchdog.patience(limit, input.is_spent, has_seen_output) { return :hung }
+    Board.set_overdue(if idle >= limit { input.busy_until } else { none })
 
-    // The tester's own delays don't count against the command. Only the right output counts as
-    // progress, or a command that prints forever would never be stopped.
-    @progress.note(@output.received, answer, now)
-    idle = @timer.look(now, max(max(@input.busy_until, @output.busy_until), @progress.at))
-    is_overdue = idle >= limits.time_after(@input.stops_read)
-    if is_overdue and not @input.offer_more(sample, now) { return :hung }
-
-    // Nothing announces that a pipe has been emptied, so the loop looks again soon after a write,
-    // and less often as time passes. That's how it notices an exit too, since a wait for the child
-    // would return at once, again and again, if the child had been suspended.
-    @wait_for_output(now, (idle.abs() / 4).clamp(10us, 2ms))
+    // A wait for the child would return at once, again and again, if the child had been suspended.
+    _ = Timer.sleep(1ms)
   }
 
-  fail CannotTest { reason: "interrupted" }
-}
-
-fn Streams.wait_for_output(self, now: MonotonicTime, longest: Duration) {
-  var targets = List<exec.Awaited>()
-  if @output.wants_input(now) { targets.push(:readable(@output.pipe.read_end.id())) }
-  if @errors.is_reading { targets.push(:readable(@errors.pipe.read_end.id())) }
-
-  // A time limit or `tasks.sleep` would round the wait up to a millisecond.
-  if targets.is_empty()
-      or tasks.cancel_when(() => Exec.wait_for_any(targets), () => { _ = Timer.sleep(longest) })
-        is :unknown {
-    _ = Timer.sleep(longest)
-  }
+  fail interruption()
 }
 
 fn ending_of(child: exec.Child) -> Ending {
   match exec.wait_for_end(child) {
     :exited(code) => :exited(code)
     :killed(signal) => :killed(signal)
-    :timed_out => fail CannotTest { reason: "interrupted" }
+    :timed_out => fail interruption()
     :gone => panic("a child is only waited for once")
   }
 }
+
+fn interruption() -> CannotTest { CannotTest { reason: "interrupted" } }

@@ -2,19 +2,31 @@
 import exec { FakeExec, FakeStreams, Orphan, Script, ScriptStep, Scripts }
 import sim
 import ./bench { Bench, Failure }
-import ./fakes { bench_for, sample_of }
+import ./fakes { DirectHandover, bench_for, sample_of }
+import ./handover { Handover }
 
-with Exec, Scripts = FakeExec.new(), Net = FakeStreams.new()
+with Exec, Scripts = FakeExec.new(), Net = FakeStreams.new(), Handover = DirectHandover {}
 
 fn run_script(script: List<ScriptStep>, steps: [Step] = [], sample: Str = "a\nb\n") -> Run {
   Exec.register("filter", Script { steps: script })
-  Process.new("filter", [])
-    .run_once(sample_of(sample), steps, Limits { time: 1s, output_bytes: 100 }, answer: none)
+  limits = Limits { time: 1s, output_bytes: 100 }
+  streams.with_threads(
+    () => Process.new("filter", []).run_once(sample_of(sample), steps, limits, none)
+  )
 }
 
 // A scripted command takes its input at once. This makes each write look unread for a while, and
 // for an hour if it has a "!".
-type SlowReader { delay: Duration, unread_until: MonotonicTime }
+type SlowReader { delay: Duration }
+
+type LastWrite { unread_until: MonotonicTime? = none }
+
+fn LastWrite.hold(edit self, until: MonotonicTime) { @unread_until = until }
+fn LastWrite.is_held(self, now: MonotonicTime) -> Bool { @unread_until is some(end) and now < end }
+
+locked port Unread = LastWrite { hold, is_held }
+
+with Unread = LastWrite {}
 
 SlowReader is Net {
   forward listen,
@@ -41,18 +53,18 @@ SlowReader is Net {
     keep_open,
     attach_to_task
 
-  fn write_some(edit self, c: net.Conn, bytes: [u8]) -> Net.write_some {
-    @unread_until = Clock.monotonic() + if bytes.has('!') { 1h } else { @delay }
+  fn write_some(self, c: net.Conn, bytes: [u8]) -> Net.write_some {
+    Unread.hold(Clock.monotonic() + if bytes.has('!') { 1h } else { @delay })
     Net.write_some(c, bytes)
   }
 
   fn peek(self, _c: net.Conn) -> Net.peek {
-    if Clock.monotonic() < @unread_until { :has_input } else { :quiet }
+    if Unread.is_held(Clock.monotonic()) { :has_input } else { :quiet }
   }
 }
 
 fn run_slow_reader(script: List<ScriptStep>, steps: [Step], delay: Duration) -> Run {
-  with Net = SlowReader { delay, unread_until: Clock.monotonic() } { run_script(script, steps) }
+  with Net = SlowReader { delay } { run_script(script, steps) }
 }
 
 // The loop looks every 2 ms, so it may notice things that much later.
@@ -72,11 +84,15 @@ test "in a calm run, printing doesn't put off a hang" {
   expect run.ending == :hung and run.took(1s)
 }
 
+fn Bench.attempt_process(self, steps: [Step]) -> Failure? {
+  streams.with_threads(() => with Subject = Process.new("filter", []) { @attempt(steps) })
+}
+
 // An awkward run, whose time limit is 2 s.
 fn attempt_script(script: List<ScriptStep>, calm_output: Str) -> Failure? {
   rig = bench_for(calm_output)
   Exec.register("filter", Script { steps: script })
-  with Subject = Process.new("filter", []) { rig.attempt([:cut(1)]) }
+  rig.attempt_process([:cut(1)])
 }
 
 type Gap = Int where 0 <= it <= 1990
@@ -107,9 +123,7 @@ test "once it stops doing so it has just the time limit, whatever else it prints
 fn Bench.attempt_silent(self, steps: [Step], work: Duration) -> Failure? {
   sim.set_max_delay(0ms)
   Exec.register("filter", Script { steps: [:read_to_end, :sleep(work), :stdout("done")] })
-  with Net = SlowReader { delay: 0s, unread_until: Clock.monotonic() } {
-    with Subject = Process.new("filter", []) { @attempt(steps) }
-  }
+  with Net = SlowReader { delay: 0s } { @attempt_process(steps) }
 }
 
 fn a_byte_at_a_time(cuts: Int) -> List<Step> { List.filled_by(cuts, at => Step.cut(at + 1)) }
@@ -170,11 +184,13 @@ test "the limit grows by 30 s at most" {
 }
 
 test "each fragment that's read restarts the time limit" {
+  sim.set_max_delay(0ms)
   run = run_slow_reader([:read_to_end], [:cut(1), :cut(2), :cut(3)], 900ms)
   expect run.ending == :exited(0) and run.took(2700ms)
 }
 
 test "the tester's own waits don't count, and a hang after one is still noticed" {
+  sim.set_max_delay(0ms)
   step: Step = each(:pause(2, 3000), :pause(4, 3000), :stall(1, 3000), :clog(4096, 3000))
   expect run_script([:stdout("ab"), :read_to_end], [step]).ending == :exited(0)
 
@@ -207,9 +223,9 @@ test "a process that was there before the run is left alone, however the run end
   Exec.orphans = before
   script: List<ScriptStep> = each([:read_to_end], [:sleep(1h)], [:stdout("x".repeat(101))])
   Exec.register("filter", Script { steps: script })
-  with Subject = Process.new("filter", []) {
-    _ = subject.run(sample_of("a\n"), [], Limits { time: 10ms, output_bytes: 100 })
-  }
+  _ = streams.with_threads(() => with Subject = Process.new("filter", []) {
+    subject.run(sample_of("a\n"), [], Limits { time: 10ms, output_bytes: 100 })
+  })
 
   expect Exec.orphans.filter(other => other.is_running) == before.filter(other => other.is_running)
 }

@@ -32,3 +32,14 @@ pub fn Watchdog.look(edit self, now: MonotonicTime, busy_until: MonotonicTime) -
   @last_look = now
   @idle
 }
+
+// A stream's thread that hasn't answered by then is taken to be held up by the command.
+pub const time_to_answer = 250ms
+
+// How long a command may be idle before it has hung. One that may yet be offered more input has the
+// limit once more, as it would if the offer had gone in.
+pub table patience(limit: Duration, input_is_spent: Bool, has_seen_output: Bool) -> Duration {
+  _ | true  | true  => limit
+  _ | true  | false => limit + time_to_answer
+  _ | false | _     => limit * 2 + time_to_answer
+}

@@ -14,3 +14,9 @@ test "the count starts again when a pause ends" {
   expect watchdog.look(start + 13ms, busy_until: start + 10ms) == 3ms
   expect watchdog.look(start + 15ms, busy_until: start + 10ms) == 5ms
 }
+
+test "a stream that doesn't answer puts off a hang, but not for good" {
+  expect patience(1s, input_is_spent: true, has_seen_output: true) == 1s
+  expect patience(1s, input_is_spent: true, has_seen_output: false) == 1.25s
+  expect patience(1s, input_is_spent: false, has_seen_output: each(true, false)) == 2.25s
+}

@@ -1,0 +1,126 @@
+// All that the threads of a run tell each other. One of them watches the command, and each of the
+// others serves one of its streams.
+import net
+import tasks
+import ./subject { CannotTest }
+
+pub type Stream = input | output | errors
+
+pub type Phase = preparing | running | exited | over
+
+pub data InputNews {
+  busy_until: MonotonicTime,  // when it last made progress, or when its pause ends
+  stops_read: Size = 0,
+  is_spent: Bool = false,  // whether the command can't be offered more
+}
+
+pub data OutputNews {
+  busy_until: MonotonicTime,  // when it last got more of the answer, stalled or hung up
+  looked_at: MonotonicTime,
+  size: Size = 0,
+  is_finished: Bool = false,
+}
+
+pub data Received { output: List<u8> = [], reader_left: Bool = false }
+
+type Notices {
+  // From the watcher.
+  current_phase: Phase = :preparing,
+  overdue_at: MonotonicTime? = none,  // the input's `busy_until`, if the command is overdue
+  errors_end_at: MonotonicTime? = none,
+  // From the streams.
+  parcels: List<net.MovableConn?> = List.filled_by(Stream.all.size, _ => none),
+  input_news: InputNews? = none,
+  output_news: OutputNews? = none,
+  received: Received = Received {},
+  errors: List<u8>? = none,
+  first_failure: CannotTest? = none,
+  streams_ended: Size = 0,
+}
+
+pub locked port Board = Notices {
+  clear,
+  enter,
+  phase,
+  set_overdue,
+  overdue,
+  end_errors,
+  errors_end,
+  post_parcel,
+  has_parcels,
+  take_parcel,
+  post_input,
+  input,
+  post_output,
+  output,
+  post_received,
+  take_received,
+  post_error_tail,
+  error_tail,
+  post_failure,
+  failure,
+  post_end,
+  have_streams_ended,
+}
+
+default Board = Notices {}
+
+const changed = tasks.Notify.new()
+
+// Waits until `test` is true, and returns false if that takes too long or the run is interrupted.
+// The phase, a parcel, the error tail, a failure and a stream's end are all that wake it.
+pub fn wait_until(longest: Duration = forever, test: nonblocking fn() -> Bool) -> Bool {
+  changed.wait_until(longest, test)
+}
+
+fn Notices.clear(edit self) { self = Notices {} }
+
+fn Notices.enter(edit self, phase: Phase) {
+  @current_phase = phase
+  changed.wake_all()
+}
+
+fn Notices.phase(self) -> Phase { @current_phase }
+fn Notices.set_overdue(edit self, busy_until: MonotonicTime?) { @overdue_at = busy_until }
+fn Notices.overdue(self) -> MonotonicTime? { @overdue_at }
+fn Notices.end_errors(edit self, at: MonotonicTime) { @errors_end_at = at }
+fn Notices.errors_end(self) -> MonotonicTime? { @errors_end_at }
+
+fn Notices.post_parcel(edit self, stream: Stream, take parcel: net.MovableConn) {
+  @parcels[Int(stream)] = parcel
+  changed.wake_all()
+}
+
+fn Notices.has_parcels(self) -> Bool { @parcels.all(parcel => parcel is not none) }
+
+fn Notices.take_parcel(edit self, stream: Stream) -> net.MovableConn? {
+  @parcels[Int(stream)].take()
+}
+
+fn Notices.post_input(edit self, news: InputNews) { @input_news = news }
+fn Notices.input(self) -> InputNews? { @input_news }
+fn Notices.post_output(edit self, news: OutputNews) { @output_news = news }
+fn Notices.output(self) -> OutputNews? { @output_news }
+fn Notices.post_received(edit self, take received: Received) { @received = received }
+fn Notices.take_received(edit self) -> Received { replace(edit @received, Received {}) }
+
+fn Notices.post_error_tail(edit self, take tail: List<u8>) {
+  @errors = tail
+  changed.wake_all()
+}
+
+fn Notices.error_tail(self) -> List<u8>? { @errors }
+
+fn Notices.post_failure(edit self, take failure: CannotTest) {
+  if @first_failure is none { @first_failure = failure }
+  changed.wake_all()
+}
+
+fn Notices.failure(self) -> CannotTest? { @first_failure }
+
+fn Notices.post_end(edit self) {
+  @streams_ended += 1
+  changed.wake_all()
+}
+
+fn Notices.have_streams_ended(self) -> Bool { @streams_ended == Stream.all.size }
