@@ -21,7 +21,8 @@
    its processes running. It kills none that was there before the run.
 7. No calm run is split inside a valid character, between CR and LF, or inside a line of at most
    65,536 bytes.
-8. A command whose first calm runs all fail with a complaint never gets a PASS.
+8. A command whose first calm runs all fail with a complaint, which comes within 2 s of the run's
+   end, never gets a PASS.
 9. By default, my command isn't called hung for needing one more calm run's time for each cut that
    it has read, up to 30 s.
 10. A command that really hangs never passes, and is always stopped.
@@ -40,7 +41,8 @@
   none prints that file, and so is a later one that stops printing it.
 - Once the reader has left, any exit code is fair, even 0.
 - A run is over when the command has exited and its output has ended, so a process that it leaves
-  behind may finish the answer. Any that remain then are killed, even daemons.
+  behind may finish the answer. Any that remain then, or after the wait for a complaint, are killed,
+  even daemons.
 - A shell may hand the tester children of its own, as in `> >(tee log)`. They're left alone, but a
   process that one of them orphans during a run can't be told from the command's, and is killed.
 - SIGHUP, SIGINT, SIGQUIT, SIGTERM and SIGXCPU end the tester once it has cleaned up. After another
@@ -73,6 +75,8 @@
 - If every calm run hangs, dies of the same signal or prints more than `--max-output`, there's no
   answer, and the tester exits with 2.
 - Even a blank line on standard error is a complaint. The one that's shown is the first run's.
+- The wait for a late complaint goes on until standard error ends, even once some of it has come.
+  Later calm runs, which only check the answer, don't wait, and nor do awkward ones.
 - An awkward run is stopped, and fails, once it has printed 64 KiB more than the calm answer.
 - If the command exits before the reader gets to hang up, the run is judged as on an open pipe.
 - A crash that a shell wrapper turns into an exit code counts as that exit code.

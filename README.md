@@ -96,6 +96,11 @@ tries no schedule, saves nothing and exits with 2, also for a replay. It prints 
 the end of the complaint, on standard error. A silent nonzero exit, as from a search that finds
 nothing, is an answer, and so is exit code 0 with warnings.
 
+A logger may pass a complaint on after the command has exited. So if one of those runs ends with a
+nonzero exit code and its standard error is still open, a complaint within the next 2 s counts. A
+later one is missed, and the silence is taken for an answer. That wait is neither a hang nor part of
+the run's length. A smaller sample's calm runs have it too.
+
 To test a command that's meant to reject its sample, redirect its standard error. `2>&1` makes the
 message part of the answer, and `2>/dev/null` leaves it out:
 
@@ -198,7 +203,8 @@ The verdict:
   smaller sample whose first calm runs disagree has no answer, and is passed over.
 - A schedule is only blamed after further calm runs, and never if one of those disagrees.
 - No calm answer is recorded if the first calm runs all fail with a complaint, and no other command
-  is refused for complaining.
+  is refused for complaining. After a nonzero exit in one of them, the reader of standard error is
+  given 2 s more, which aren't counted in the run's length.
 - A command only passes once every planned schedule, or the saved one, has been run and had no
   fault. There's always at least one. Once the options are accepted, the tester exits with 0 only
   for that, and with 1 only if a schedule failed or the calm output isn't the expected one.
@@ -275,7 +281,7 @@ tested with each stream locked in `splice`. It can't free a pipe that's locked b
 can't kill, such as a server that the command passed the pipe to.
 
 Also only tested, there or on fake pipes in simulated time: that a clog leaves the right room, that a
-complaint is noticed, that a hang or a flood is noticed in time, that suspending the tester isn't
+complaint is noticed, even a late one, that a hang or a flood is noticed in time, that suspending the tester isn't
 taken for a hang or a slow command, and that the tester finishes.
 
 The choice of schedules, that a slow starter meets their waits, how small a shrunk case or sample

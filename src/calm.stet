@@ -2,6 +2,9 @@
 import ./subject { CannotTest, Limits, Sample, SharedAnswer }
 import ./verdict { Answer, Run }
 
+// A logger may pass a complaint on after the command has exited.
+const complaint_wait = 2s
+
 pub type RunCount = Int where 2 <= it <= 1000
 
 // Only `record` makes one, so to have a Baseline is to know that its sample's calm runs agreed.
@@ -24,7 +27,7 @@ pub data NoAnswer { reason: Text }
 
 pub fn record(sample: Sample, runs: RunCount, limits: Limits) -> Baseline {
   claim before subject.run(fed, steps, given) {
-    fed == sample and steps.is_empty() and given == limits
+    fed == sample and steps.is_empty() and given == Limits { ..limits, complaint_wait: 2s }
   }
 
   claim if succeeds { result.sample == sample and result.limits == limits }
@@ -53,10 +56,11 @@ pub fn record(sample: Sample, runs: RunCount, limits: Limits) -> Baseline {
     }
   }
 
-  first = subject.run(sample, [], limits)
+  patient = Limits { ..limits, complaint_wait }
+  first = subject.run(sample, [], patient)
   var slowest = first.elapsed, always_complains = not first.error_tail.is_empty()
   for _ in 1..runs {
-    later = subject.run(sample, [], limits)
+    later = subject.run(sample, [], patient)
     if not agree(first, later) { fail Unstable { first, later } }
     slowest = max(slowest, later.elapsed)
     if later.error_tail.is_empty() { always_complains = false }

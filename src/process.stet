@@ -96,6 +96,8 @@ fn Process.run_once(
     }
   }
 
+  claim if succeeds { Board.error_tail returned some(result.error_tail) }
+
   bystanders = leftovers.bystanders()
   Board.clear()
   streams.start(:feed(sample, copy steps))
@@ -144,6 +146,20 @@ fn wait_for_streams(is_done: nonblocking fn() -> Bool) {
 
 // Starts the command once its pipes are ready, and returns when its run is over.
 fn Process.watch(self, limits: Limits) -> Outcome {
+  // After a nonzero exit, standard error is read for just the wait that's given. That's not part of
+  // the run's length.
+  claim before Board.end_errors(end) {
+    last wait_for_ending returned ending
+      and last Clock.monotonic() returned now
+      and end
+        == now + if ending is :exited(code) and code != 0 { limits.complaint_wait } else { 0s }
+  }
+
+  claim before Watchdog.elapsed(_, _) { Board.end_errors never called }
+  claim if succeeds {
+    Board.end_errors called and Watchdog.elapsed returned result.elapsed
+  }
+
   wait_for_streams(() => Board.has_parcels())
   options = exec.Start {
     input: :conn(end_of(:input)),
@@ -159,8 +175,9 @@ fn Process.watch(self, limits: Limits) -> Outcome {
   ending = wait_for_ending(child, limits, edit timer)
   elapsed = timer.elapsed(Clock.monotonic())
 
-  Board.end_errors(Clock.monotonic())
-  _ = board.wait_until(watchdog.time_to_answer, () => Board.error_tail() is not none)
+  wait = if ending is :exited(code) and code != 0 { limits.complaint_wait } else { 0s }
+  Board.end_errors(Clock.monotonic() + wait)
+  _ = board.wait_until(wait + watchdog.time_to_answer, () => Board.error_tail() is not none)
   Outcome { ending, elapsed }
 }
 

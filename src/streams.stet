@@ -183,6 +183,14 @@ fn tend_output(edit reader: OutputReader, edit progress: Progress, answer: [u8])
 
 // Reads until the stream ends, or until the time that the watcher gives when the run ends.
 fn read_errors() {
+  // The harm: it stops while a complaint could still count.
+  claim before Board.post_error_tail(_) {
+    (last ErrorReader.advance(reader) returned _ and not reader.is_reading)
+      or last run_goes_on returned false
+      or (last Board.errors_end returned some(end)
+        and any Clock.monotonic() returned now { now >= end })
+  }
+
   var reader = ErrorReader.open()
   hand_over(:errors, reader.pipe.write_end)
   Net.close(reader.pipe.write_end)

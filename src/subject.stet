@@ -12,6 +12,7 @@ pub data Limits {
   time: Duration,                // what the time limit starts at
   time_per_stop: Duration = 0s,  // what it grows by for each cut or pause that's been read up to
   output_bytes: Size,
+  complaint_wait: Duration = 0s,  // how long standard error is read for after a nonzero exit
 } where time > 0s and time_per_stop >= 0s
 
 // A run has hung once the command has gone for this long without taking input, printing more of the
