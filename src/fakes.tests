@@ -88,6 +88,29 @@ pub Picky is Subject {
   }
 }
 
+// Copies its sample, and crashes on a broken pipe. A reader that leaves once the command is running
+// takes `lag` bytes of output to do so, unless a pause holds the command back meanwhile.
+pub type Racing { pub lag: Size }
+
+pub Racing is Subject {
+  fn run(
+    self,
+    sample: Sample,
+    steps: [Step],
+    _limits: Limits,
+    _answer: SharedAnswer?,
+  ) -> Subject.run {
+    if schedule.hang_up_at(steps) is some(at) {
+      is_held_back = steps.any(step => step is :pause(place, _) and at <= place < sample.size)
+      if at == 0 or is_held_back or at + @lag < sample.size {
+        return :finished(Run { output: copy sample[..at], ending: :killed(6), reader_left: true })
+      }
+    }
+
+    :finished(Run { output: copy sample.value, ending: :exited(0) })
+  }
+}
+
 // A fake pipe can't go through a socket, but any thread can use it as it is.
 pub data DirectHandover {}
 

@@ -1,4 +1,4 @@
-import ./fakes { Picky, Scripted, bench_of, run_of }
+import ./fakes { Picky, Racing, Scripted, bench_of, run_of }
 import ./schedule { Step }
 import ./subject { Subject }
 import ./verdict { Run }
@@ -107,4 +107,22 @@ test "an interruption isn't taken for a sample that has no answer" with Subject 
     failure,
     settings,
   ) fails CannotTest { .. }
+}
+
+type Place = Int where 0 <= it < 40
+
+test "a small case fails whenever the whole one would, however lucky the shrinking was" (
+  hang_up: Place,
+  pause: Place?,
+  lag: Place,
+) {
+  sample = "a\n".repeat(20)
+  var steps: List<Step> = [:hang_up(hang_up)]
+  if pause is some(at) { steps.push(:pause(at, 200)) }
+  small = with Subject = Racing { lag: 0 } { shrunk(sample, steps) }
+  with Subject = Racing { lag } {
+    if bench_of(sample).attempt(steps) is not none {
+      expect bench_of(small.sample).attempt(small.steps) is not none
+    }
+  }
 }
