@@ -1,12 +1,7 @@
 # Notes
 
 ## Open questions about the spec
-- Should `--expect` hold back `--shrink-sample`? Its ticket makes FILE the right output "for every
-  run that follows", and repeats it in the replay line. But FILE is the output for the whole sample.
-  Judged by it, a sound run on fewer lines would fail, and so would a mended filter's replay, against
-  rules 5 and 12. So a smaller sample still goes by its own calm runs, and the replay line leaves
-  `--expect` out if they print anything but FILE. The other way is to pass over every such sample,
-  which for most filters would drop no line.
+None.
 
 ## Rules that must always hold
 1. My command gets exactly the bytes of my sample, in order, however they're cut.
@@ -89,8 +84,11 @@
   10 ms or the length of a calm run, and is then doubled as a margin.
 - The sample is shrunk after the schedule has been shrunk and replayed, unless `--shrink-tries` is 0
   or none of the first replays failed. Even then it's listed, and saved in the case.
+- Under `--shrink-sample`, a case that keeps its lines and pauses for a hang-up's sake uses no tries
+  on them. It's listed and saved like any other, and the report doesn't say why it's whole.
 - Each smaller sample that's run takes one try, even if it's passed over. One that would leave no
   line or no step isn't run. If no line goes, the case isn't replayed again.
+- `--expect` doesn't hold back `--shrink-sample`. A smaller sample goes by its own calm runs.
 - A smaller sample whose calm runs all hang, die, flood or complain is passed over. If the tester
   itself can't go on, as when it can't start the command, it still exits with 2.
 - The report lists ten lines of the sample at most, and 100 bytes of each. Line numbers and the

@@ -73,6 +73,11 @@ look at those lines before you share it. To get them out:
     python3 -c 'import base64, json, sys; sys.stdout.buffer.write(base64.b64decode(json.load(sys.stdin)["sample_base64"]))' < /tmp/small.json > /tmp/small.txt
 
 - Only whole lines are dropped, until no single one can go. A long line isn't shortened.
+- If the reader hangs up after one or more bytes, the case keeps all of its lines and pauses. That
+  hang-up races with the command, and with less to do the command could finish first by chance. This
+  is the only race that's allowed for. A fault that depends on timing in another way can still shrink
+  to a case that sometimes passes, and a case that was chancy when it was found stays so. No number of
+  replays proves one steady.
 - A cut or a pause stays just after the same byte, and goes if that byte's line does. One at byte 0
   stays there, and the other steps keep their numbers. The only line or step is never dropped.
 - Each smaller sample gets `--runs` calm runs, for its own answer and default time limit. It's kept if
@@ -259,8 +264,7 @@ A smaller sample:
   that the case had, and a cut or a pause follows the same byte. There's at least one step, and
   neither the number of steps nor their total wait grows.
 - It's only kept once it has failed twice against calm runs of its own bytes, which had your
-  sample's exit code. It may not fail again: a case with a hang-up can shrink until it only fails by
-  chance (REVIEWS.md, bug 2).
+  sample's exit code. That doesn't prove that it will fail again.
 - Trying smaller samples never ends the tester, unless a run can't be carried out or is interrupted.
   If none is kept, the failure is reported as it was. The last one that's kept is replayed, and if
   its calm runs disagree then, no case is shown or saved.
@@ -285,7 +289,7 @@ complaint is noticed, even a late one, that a hang or a flood is noticed in time
 taken for a hang or a slow command, and that the tester finishes.
 
 The choice of schedules, that a slow starter meets their waits, how small a shrunk case or sample
-gets, that a step only goes with its line, that a saved case fails again, the checks on it, that
+gets, that a step only goes with its line, that a hang-up keeps its lines and pauses, that a saved case fails again, the checks on it, that
 `--save` spares the sample, the replayed case and the expected output, exit codes 2 and 3, the replay
 line and the wording of the report are only tested too. A PASS means that these schedules found no
 fault, and not that none could.

@@ -190,7 +190,13 @@ fn test_command(options: Options) -> Status {
       (options.planned_trials(rig.baseline), options.shrink_tries)
     }
 
-    finding = search.run(rig, trials, search.Effort { replays: options.runs, shrink_tries }) else {
+    effort = search.Effort {
+      replays: options.runs,
+      shrink_tries,
+      spares_races: options.shrink_sample,
+    }
+
+    finding = search.run(rig, trials, effort) else {
       print(report.passed(trials.size))
       return :passed
     }

@@ -1,5 +1,5 @@
 import ./calm { Unstable }
-import ./fakes { Fragile, Picky, Scripted, bench_for, bench_of, run_of }
+import ./fakes { Fragile, Picky, Racing, Scripted, bench_for, bench_of, run_of }
 import ./schedule { Step }
 import ./subject { Subject }
 
@@ -118,4 +118,18 @@ test "samples have their own tries, and the hint is for either kind" with Subjec
   small =
     with_small_sample(rig, first, shrink_sample.Settings { runs: 2, timeout: none, max_tries: 2 })
   expect small.lines.size == lines / 4 and small.finding.ran_out_of_tries == ran_out
+}
+
+test "a hang-up keeps the pause that lets it win its race, if races are spared" {
+  spares_races = each(true, false)
+  trial = Trial { name: "a race", steps: [:cut(1), :pause(2, 200), :hang_up(1)] }
+  with Subject = Racing { lag: 0 } {
+    finding = run(bench_of("a\nb\n"), [trial], Effort {
+      replays: 2,
+      shrink_tries: 100,
+      spares_races,
+    }) else panic("the trial fails")
+
+    expect finding.failure.steps == trial.steps[if spares_races { 1 } else { 2 }..]
+  }
 }

@@ -10,11 +10,18 @@ type Shrinker {
   rig: read Bench,
   smallest: Failure,
   tries_left: Size,
+  spares_races: Bool,
   ran_out_of_tries: Bool = false,
 }
 
-// Any fault counts as a failure, even if it isn't the one that was first seen.
-pub fn shrink(rig: Bench, take failure: Failure, max_tries: Size) -> Shrunk {
+// Any fault counts as a failure, even if it isn't the one that was first seen. With
+// `spares_races`, a case in which the reader races with the command keeps its pauses.
+pub fn shrink(
+  rig: Bench,
+  take failure: Failure,
+  max_tries: Size,
+  spares_races: Bool = false,
+) -> Shrunk {
   claim if succeeds { result.failure.steps.size <= (old failure).steps.size }
   claim if succeeds { is_no_larger(result.failure.steps, (old failure).steps) }
 
@@ -32,7 +39,7 @@ pub fn shrink(rig: Bench, take failure: Failure, max_tries: Size) -> Shrunk {
   // A case with no steps would be a calm run, and couldn't be replayed.
   claim if succeeds and not (old failure).steps.is_empty() { not result.failure.steps.is_empty() }
 
-  var shrinker = Shrinker { rig, smallest: failure, tries_left: max_tries }
+  var shrinker = Shrinker { rig, smallest: failure, tries_left: max_tries, spares_races }
   shrinker.drop_steps()
   for index in 0..shrinker.smallest.steps.size { shrinker.shorten_wait(index) }
   Shrunk { failure: shrinker.smallest, ran_out_of_tries: shrinker.ran_out_of_tries }
@@ -111,6 +118,12 @@ fn Shrinker.adopt_if_it_fails(edit self, candidate: [Step]) -> Bool {
       }
   }
 
+  if @spares_races
+      and schedule.races_with_command(candidate)
+      and pauses(candidate) != pauses(@smallest.steps) {
+    return false
+  }
+
   if @tries_left == 0 {
     @ran_out_of_tries = true
     return false
@@ -121,6 +134,8 @@ fn Shrinker.adopt_if_it_fails(edit self, candidate: [Step]) -> Bool {
   @smallest = @rig.attempt(candidate) else return false
   true
 }
+
+fn pauses(steps: [Step]) -> List<Step> { steps.filter(step => step is :pause(_, _)) }
 
 // Whether `case` can be made from `first` by dropping steps, shortening waits and turning pauses
 // into cuts. Order doesn't matter in a schedule, so that's a matter of counts.

@@ -2,6 +2,7 @@
 import ./bench { Bench, Failure }
 import ./calm { Complaint, NoAnswer, RunCount, Unstable }
 import ./excerpt { Excerpt }
+import ./schedule
 import ./shrink { total_wait }
 import ./subject { CannotTest }
 import ./verdict
@@ -30,7 +31,7 @@ pub fn shrink(take all: Excerpt, rig: Bench, failure: Failure, settings: Setting
     tries_left: settings.max_tries,
   }
 
-  shrinker.drop_lines()
+  if not schedule.races_with_command(failure.steps) { shrinker.drop_lines() }
   shrinker.smallest
 }
 

@@ -20,6 +20,14 @@ expect_text out 'It failed again in 3 of 3 replays.'
 expect_exit 1 --runs 20 --replay small sh mid.sh
 expect_text out 'It failed again in 20 of 20 replays.'
 
+# The search's case keeps its pause, which a shorter sample needs on a busy machine.
+seq 3000 > lines
+expect_exit 1 -i lines --shrink-sample --save small sh mid.sh
+expect_text out 'It failed again in 3 of 3 replays.'
+expect_text small '"steps":[{"pause":[6946,200]},{"hang_up":1}]'
+expect_exit 1 --runs 20 --replay small sh mid.sh
+expect_text out 'It failed again in 20 of 20 replays.'
+
 echo '{"sample_base64":"MQoyCg==","steps":[{"pause":[2,200]},{"hang_up":1}]}' > case
 expect_exit 1 --runs 2 --replay case --shrink-sample sh mid.sh
 expect_output '2 calm runs agree: 4 bytes of output, exit code 0
