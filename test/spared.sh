@@ -22,3 +22,55 @@ expect_refusal() {
 }
 
 expect_refusal ./filter.py "$python" filter.py
+
+# Either side may have any of its names, as the program or as any argument.
+chmod +x filter.py
+mkdir bin
+odd=$(printf 'caf\351 -x')
+ln filter.py hard
+ln filter.py "$odd"
+ln -s filter.py soft
+ln -s ../filter.py bin/installed
+PATH=$PWD/bin:$PATH
+for save in filter.py hard soft "$odd" bin/installed "$PWD/bin/../filter.py"; do
+  expect_refusal "$save" installed
+  for name in ./filter.py ./hard ./soft "./$odd" "$PWD/filter.py"; do
+    expect_refusal "$save" "$name"
+    expect_refusal "$save" "$python" -S "$name"
+    expect_refusal "$save" env -u unused "$python" "$name" last
+  done
+done
+
+write_case sample '{"cut":4}'
+expect_refusal filter.py --replay case --shrink-sample "$python" filter.py
+expect_refusal original ./original
+
+# An empty file is spared too, and so is one that only appears once the command has run.
+: > empty
+expect_exit 2 -i sample --save empty ./filter.py empty
+expect_text err '--save would overwrite'
+expect_exit 2 -i sample --save log sh -c 'echo mine > "$0"; ./filter.py' log
+expect_text out 'FAIL: the answer changed'
+expect_text err '--save would overwrite'
+expect_text log mine
+
+# Usage: expect_saved FILE COMMAND...
+expect_saved() {
+  expect_exit 1 -i sample --runs 2 --save "$@"
+  expect_text "$1" '"steps":[{"cut":4}]'
+}
+
+# A copy is replaced, and so is a file that only shares the name of a program in PATH, or that's
+# only named inside an argument.
+cp filter.py copy
+expect_saved copy ./filter.py
+cp filter.py installed
+expect_saved installed installed
+cp filter.py inside
+expect_saved inside sh -c './filter.py inside' --file=inside
+
+# An argument that names no regular file is no obstacle.
+ln -s loop loop
+mkfifo fifo
+expect_saved case ./filter.py '' - . loop fifo sample/x missing "$(printf '%05000d' 0)" /dev/stdin
+expect_exit 1 -i sample --runs 2 --save /dev/null ./filter.py /dev/null
