@@ -28,6 +28,7 @@ None.
     byte.
 14. A smaller sample that's passed over never costs me the failure that was found.
 15. With `--expect`, a command whose whole output differs from my file never gets a PASS.
+16. `--save` never replaces my command, or a file that's one of its arguments.
 
 ## Other rules
 - Calm runs use a pipe, and never a file, on which sound commands such as `wc` and `gzip` answer
@@ -101,9 +102,11 @@ None.
   case's calm runs print that file. It's for a POSIX shell, and has `printf` spell any bytes that a
   terminal wouldn't show.
 - `--save` only writes once a schedule has failed, and replaces any file there but the sample, the
-  replayed case and the expected output. A file that holds the same bytes as the sample counts as
-  the sample. A copy of the other two is replaced, unless they came through a pipe, and so have no
-  name. An empty file is never taken for a copy.
+  replayed case, the expected output and the command's files. A file that holds the same bytes as the
+  sample counts as the sample. A copy of the others is replaced, unless they came through a pipe, and
+  so have no name. An empty file is never taken for a copy.
+- If an argument's file only appears once the command has run, `--save` spares it too. The failure is
+  shown, but isn't saved, and the exit code is 2.
 - `--save` only goes with `--replay` under `--shrink-sample`.
 - The sample, the expected output, the calm answer and a few awkward outputs are held in memory. So
   are two smaller samples, with their answers and lists of their lines, while the sample is shrunk.

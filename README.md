@@ -41,6 +41,10 @@ Replay the case on a sound filter, or give one all the schedules:
 Options come before the command, and `pipetest --help` lists them. The command is run dozens of
 times, with your rights, so it has to be safe to repeat.
 
+`--save` won't overwrite the sample, the command's own program, or a regular file that a whole
+argument of the command names, under any name. pipetest says so before any run, and exits with 2. A
+name inside a longer argument, such as a shell's script text or `--file=x`, isn't looked for.
+
 | Exit code | Verdict |
 |-|-|
 | 0 | PASS: no schedule showed a fault |
@@ -290,6 +294,6 @@ taken for a hang or a slow command, and that the tester finishes.
 
 The choice of schedules, that a slow starter meets their waits, how small a shrunk case or sample
 gets, that a step only goes with its line, that a hang-up keeps its lines and pauses, that a saved case fails again, the checks on it, that
-`--save` spares the sample, the replayed case and the expected output, exit codes 2 and 3, the replay
+`--save` spares the sample, the replayed case, the expected output and the command's files, exit codes 2 and 3, the replay
 line and the wording of the report are only tested too. A PASS means that these schedules found no
 fault, and not that none could.

@@ -2,7 +2,8 @@ stet 55 sha384:26ddffcae810c9e652173bd82c143449b901fbec22662ef3d37be99e9c436ea6b
 
 // All that this program may access. If its code needs more, stet check says what to add.
 limits src/main.stet
-  may read $--input, $--expect, $--replay, /proc
+  // The command and its arguments may name any file, which --save is compared with.
+  may read anything
   may edit anything
   may listen on anything
   may run $1 *
@@ -12,4 +13,4 @@ limits src/main.stet
   // threads, if it may edit and listen anywhere. These lines take that back.
   nobody may use Net.listen, Net.connect, Sockets.open
   only src/main may use files except files.read
-  only src/handover may use sockets.receive_descriptors
+  only src/handover may use network except network.io

@@ -131,6 +131,9 @@ fn test_command(options: Options) -> Status {
     }
   }
 
+  // A --save that would replace one of the command's files is refused before any run.
+  claim before subject.run(_, _) { Options.spare_command returned _ }
+
   // A calm run has the user's time limit, or else 30 s.
   claim before calm.record(_, _, limits) {
     every stops: Size { limits.time_after(stops) == (options.timeout else 30s) }
@@ -165,6 +168,7 @@ fn test_command(options: Options) -> Status {
   }
 
   expected_output = options.read_expected()
+  options.spare_command()
 
   with Subject = Process.new(options.command.setting(), options.arguments.texts()) {
     rig = Bench.new(
@@ -270,6 +274,27 @@ fn Options.would_overwrite_file(self, source: Path, contents: [u8]) -> Bool {
   }
 }
 
+// Fails if --save names the command's program, or a regular file that's one of its arguments.
+fn Options.spare_command(self) {
+  file = @save else return
+  program = @command.setting()
+  if is_same_regular_file(file.path(), exec.which(program) else "{program}") {
+    fail CannotTest { reason: "--save would overwrite the command" }
+  }
+
+  if @arguments.settings().any(argument => is_same_regular_file(file.path(), "{argument}")) {
+    fail CannotTest {
+      reason: "--save would overwrite a file that's one of the command's arguments",
+    }
+  }
+}
+
+// Most arguments aren't paths, so a name that can't even be looked up is no error.
+fn is_same_regular_file(path: Path, name: Path) -> Bool {
+  found = io.stat(name) catch _ { return false }
+  found?.kind == :file and io.is_same_file(path, name)
+}
+
 fn file_holds(path: Path, bytes: [u8]) -> Bool {
   found = io.stat(path) else return false
   found.kind is :file and 0 < found.size == bytes.size and io.read(path) == bytes
@@ -296,6 +321,7 @@ fn Options.planned_trials(self, baseline: Baseline) -> List<Trial> {
 fn Options.save_case(self, case: saved.Case, has_same_output: Bool) {
   claim before saved.Case.encode(encoded) { encoded == case }
   claim before io.save_or_print(to, _) { @save is some(named) and to == named.path() }
+  claim before io.save_or_print(_, _) { Options.spare_command returned _ }
   claim if succeeds and @save is not none { saved.Case.encode called and io.save_or_print called }
 
   file = @save else {
@@ -303,6 +329,7 @@ fn Options.save_case(self, case: saved.Case, has_same_output: Bool) {
     return
   }
 
+  @spare_command()  // The command may have made such a file since the start.
   io.save_or_print(file.path(), add => add("{case.encode()}\n"))
   Console.print("Saved. To replay it:\n  {@replay_line(file, has_same_output)}")
 }
