@@ -253,9 +253,9 @@ The output, and the end of a run:
   250 ms past that.
 - After a run, the tester goes on killing until the system lists no children but those that it had
   before the run, which it spares. If that takes too long, there's no verdict.
-- The thread that keeps the time limit and kills the command never asks to read, write or close a
-  pipe, and only collects a command that's been seen to end. Each stream has a thread of its own,
-  since Linux holds up even a nonblocking call on a pipe while the command waits on it in `splice`.
+- The thread that keeps the time limit doesn't start the command, and never asks to read, write or
+  close one of its pipes. Each of those jobs has a thread of its own, since Linux holds up even a
+  nonblocking call on a pipe while the command waits on it in `splice`.
 
 The case:
 - Until its sample is shrunk, the case comes from a schedule that failed, by nothing but dropping

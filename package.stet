@@ -7,7 +7,7 @@ limits src/main.stet
   may edit anything
   may listen on anything
   may run $1 *
-  only src/process may use exec.any_program
+  only src/child may use exec.any_program
 
   // Stet only lets a program receive a descriptor, as src/handover does from the tester's own
   // threads, if it may edit and listen anywhere. These lines take that back.

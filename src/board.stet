@@ -1,12 +1,18 @@
-// All that the threads of a run tell each other. One of them watches the command, and each of the
-// others serves one of its streams.
+// All that the threads of a run tell each other. One of them watches the run, one holds the
+// command, and each of the others serves one of its streams.
 import net
 import tasks
 import ./subject { CannotTest }
 
-pub type Stream = input | output | errors
+pub type Role = input | output | errors | command
 
-pub type Phase = preparing | running | exited | over
+// Once a run is `over`, its processes are gone.
+pub type Phase = running | stopping | over
+
+// How far the command's own thread has got.
+pub type Launch = preparing | starting | started
+
+pub type OwnEnding = exited(code: Int) | killed(signal: Int)
 
 pub data InputNews {
   busy_until: MonotonicTime,  // when it last made progress, or when its pause ends
@@ -25,17 +31,19 @@ pub data Received { output: List<u8> = [], reader_left: Bool = false }
 
 type Notices {
   // From the watcher.
-  current_phase: Phase = :preparing,
+  current_phase: Phase = :running,
   overdue_at: MonotonicTime? = none,  // the input's `busy_until`, if the command is overdue
   errors_end_at: MonotonicTime? = none,
-  // From the streams.
-  parcels: List<net.MovableConn?> = List.filled_by(Stream.all.size, _ => none),
+  // From the others.
+  parcels: Map<Role, net.MovableConn> = Map(),
+  current_launch: Launch = :preparing,
+  command_ending: OwnEnding? = none,
   input_news: InputNews? = none,
   output_news: OutputNews? = none,
   received: Received = Received {},
   errors: List<u8>? = none,
   first_failure: CannotTest? = none,
-  streams_ended: Size = 0,
+  ended: List<Role> = [],
 }
 
 pub locked port Board = Notices {
@@ -49,6 +57,10 @@ pub locked port Board = Notices {
   post_parcel,
   has_parcels,
   take_parcel,
+  post_launch,
+  launch,
+  post_ending,
+  ending,
   post_input,
   input,
   post_output,
@@ -60,7 +72,7 @@ pub locked port Board = Notices {
   post_failure,
   failure,
   post_end,
-  have_streams_ended,
+  has_ended,
 }
 
 default Board = Notices {}
@@ -68,7 +80,7 @@ default Board = Notices {}
 const changed = tasks.Notify.new()
 
 // Waits until `test` is true, and returns false if that takes too long or the run is interrupted.
-// The phase, a parcel, the error tail, a failure and a stream's end are all that wake it.
+// A new phase wakes it, and so does any post but a stream's news or what was received.
 pub fn wait_until(longest: Duration = forever, test: nonblocking fn() -> Bool) -> Bool {
   changed.wait_until(longest, test)
 }
@@ -86,17 +98,30 @@ fn Notices.overdue(self) -> MonotonicTime? { @overdue_at }
 fn Notices.end_errors(edit self, at: MonotonicTime) { @errors_end_at = at }
 fn Notices.errors_end(self) -> MonotonicTime? { @errors_end_at }
 
-fn Notices.post_parcel(edit self, stream: Stream, take parcel: net.MovableConn) {
-  @parcels[Int(stream)] = parcel
+fn Notices.post_parcel(edit self, stream: Role, take parcel: net.MovableConn) {
+  @parcels[stream] = parcel
   changed.wake_all()
 }
 
-fn Notices.has_parcels(self) -> Bool { @parcels.all(parcel => parcel is not none) }
-
-fn Notices.take_parcel(edit self, stream: Stream) -> net.MovableConn? {
-  @parcels[Int(stream)].take()
+fn Notices.has_parcels(self) -> Bool {
+  Role.all.all(role => role is :command or @parcels.has(role))
 }
 
+fn Notices.take_parcel(edit self, stream: Role) -> net.MovableConn? { @parcels.swap_remove(stream) }
+
+fn Notices.post_launch(edit self, launch: Launch) {
+  @current_launch = launch
+  changed.wake_all()
+}
+
+fn Notices.launch(self) -> Launch { @current_launch }
+
+fn Notices.post_ending(edit self, ending: OwnEnding) {
+  @command_ending = ending
+  changed.wake_all()
+}
+
+fn Notices.ending(self) -> OwnEnding? { @command_ending }
 fn Notices.post_input(edit self, news: InputNews) { @input_news = news }
 fn Notices.input(self) -> InputNews? { @input_news }
 fn Notices.post_output(edit self, news: OutputNews) { @output_news = news }
@@ -118,9 +143,9 @@ fn Notices.post_failure(edit self, take failure: CannotTest) {
 
 fn Notices.failure(self) -> CannotTest? { @first_failure }
 
-fn Notices.post_end(edit self) {
-  @streams_ended += 1
+fn Notices.post_end(edit self, role: Role) {
+  @ended.push(role)
   changed.wake_all()
 }
 
-fn Notices.have_streams_ended(self) -> Bool { @streams_ended == Stream.all.size }
+fn Notices.has_ended(self, role: Role) -> Bool { @ended.has(role) }

@@ -3,7 +3,7 @@ import exec
 import io
 import system
 import tasks
-import unix { ProcessControl }
+import unix { Process, ProcessControl }
 import ./subject { CannotTest }
 
 // They're killed a generation at a time, with at least a millisecond between rounds.
@@ -50,6 +50,15 @@ pub fn kill(spared: Bystanders) {
   }
 
   fail CannotTest { reason: "can't stop the command's processes" }
+}
+
+// Kills the command although its Child can't be dropped, and so `kill` wouldn't find it.
+pub fn kill_held(spared: Bystanders) {
+  claim before kill_descendants(pid) { not spared.pids.has(pid) }
+
+  for pid in children_of(Process.pid()) {
+    if not spared.pids.has(pid) { kill_descendants(pid) }
+  }
 }
 
 fn kill_descendants(ancestor: Int) {

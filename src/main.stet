@@ -7,6 +7,7 @@ import system
 import tasks
 import ./bench { Bench }
 import ./calm { Baseline, Complaint, NoAnswer, RunCount, Unstable }
+import ./child { Program }
 import ./plan { Trial }
 import ./process { Process }
 import ./report
@@ -170,7 +171,7 @@ fn test_command(options: Options) -> Status {
   expected_output = options.read_expected()
   options.spare_command()
 
-  with Subject = Process.new(options.command.setting(), options.arguments.texts()) {
+  with Subject = Process.new() {
     rig = Bench.new(
       calm.record(Frozen.of(sample), options.runs, options.calm_limits()),
       options.timeout,
@@ -383,9 +384,11 @@ fn main() -> u8 {
 
   options = cli.read<Options>("pipetest") catch e { return cli.report(e) }
 
+  program = Program.new(options.command.setting(), options.arguments.texts())
+
   // A signal cancels the run in progress, which then kills the command.
   (exit_code, received) = sockets.until_signal([:int, :term, :hup, :quit, :xcpu], 10s, () => {
-    streams.with_threads(() => exit_code_of_test(options))
+    streams.with_threads(program, () => exit_code_of_test(options))
   })
 
   if received is some(signal) { Signals.exit_with_signal(signal) }

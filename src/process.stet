@@ -1,12 +1,9 @@
-// Runs the real command. Its streams are served by other threads, so the one that watches it is
-// never held up by a pipe.
-import clock { Timer }
+// Runs the real command. Other threads start it and serve its streams, so the one that watches it
+// is never held up by a pipe.
 import exec
 import net
-import system
 import tasks
-import ./board { Board, Stream }
-import ./handover
+import ./board { Board, Role }
 import ./leftovers { Bystanders }
 import ./schedule { Step }
 import ./streams
@@ -14,14 +11,17 @@ import ./subject { CannotTest, Limits, Sample, SharedAnswer, Subject }
 import ./verdict { Ending, Run }
 import ./watchdog { Watchdog }
 
-pub type Process { command: Command, name: Text }
+// A slow start may not have made the command yet, so it's looked for again, for 5 s in all.
+const max_rescues = 20
 
-pub fn Process.new(program: Setting, arguments: [Text]) -> Process {
+pub type Process {}
+
+pub fn Process.new() -> Process {
   leftovers.adopt()
-  Process { command: exec.any_program(program, arguments), name: "{program}" }
+  Process {}
 }
 
-// It only works inside `streams.with_threads`.
+// It runs the program of the `streams.with_threads` that it's called inside.
 pub Process is Subject {
   fn run(
     self,
@@ -31,30 +31,24 @@ pub Process is Subject {
     answer: SharedAnswer?,
   ) -> Subject.run {
     // The record is that of one run, made just as it was asked for.
-    claim Process.run_once.calls.size <= 1
-    claim before Process.run_once(_, fed, asked, given, expected) {
+    claim run_once.calls.size <= 1
+    claim before run_once(fed, asked, given, expected) {
       fed == sample and asked == steps and given == limits and expected == answer
     }
 
-    claim if result is :finished(record) { Process.run_once returned record }
+    claim if result is :finished(record) { run_once returned record }
 
-    (:finished(@run_once(sample, steps, limits, answer))) catch e { :failed(e.reason) }
+    (:finished(run_once(sample, steps, limits, answer))) catch e { :failed(e.reason) }
   }
 }
 
 data Outcome { ending: Ending, elapsed: Duration }
 
-fn Process.run_once(
-  self,
-  sample: Sample,
-  steps: [Step],
-  limits: Limits,
-  answer: SharedAnswer?,
-) -> Run {
+fn run_once(sample: Sample, steps: [Step], limits: Limits, answer: SharedAnswer?) -> Run {
   // Any of these on one of the command's pipes is how a tester would deadlock.
   claim Net.read never called and Net.read_some never called
   claim Net.write never called and Net.write_some never called and Net.close never called
-  claim before exec.wait_for_end(_) { last Exec.has_ended returned true }
+  claim exec.start never called
 
   // The streams are served by this schedule, sample and answer.
   claim before streams.start(job) {
@@ -62,25 +56,25 @@ fn Process.run_once(
       :feed(fed, given) => fed == sample and given == steps
       :read_output(given, expected, max_bytes) =>
         given == steps and expected == answer and max_bytes == limits.output_bytes
-      :read_errors => true
+      :read_errors | :run_command => true
     }
   }
 
-  claim before wait_for_ending(_, given, _) { given == limits }
+  claim before wait_for_ending(given, _) { given == limits }
 
   // However a run ends, what it left behind is killed, and what was there before it is spared.
-  claim after Process.watch(_) returned _ { leftovers.kill called }
-  claim after Process.watch(_) failed _ { leftovers.kill called }
+  claim after watch(_) returned _ { leftovers.kill called }
+  claim after watch(_) failed _ { leftovers.kill called }
   claim if succeeds { leftovers.kill returned _ }
-  claim before leftovers.bystanders() { Process.watch never called }
+  claim before leftovers.bystanders() { watch never called }
   claim before leftovers.kill(spared) { leftovers.bystanders returned spared }
 
   // The record has the command's own ending, and a hang-up only if the schedule has it.
   claim if succeeds { wait_for_ending returned result.ending }
   claim if succeeds {
     match result.ending {
-      :exited(code) => exec.wait_for_end returned :exited(code)
-      :killed(signal) => exec.wait_for_end returned :killed(signal)
+      :exited(code) => Board.ending returned some(:exited(code))
+      :killed(signal) => Board.ending returned some(:killed(signal))
       :overflowed => any Board.output() returned some(news) { news.size > limits.output_bytes }
       :hung => true
     }
@@ -89,7 +83,7 @@ fn Process.run_once(
   claim if succeeds and result.reader_left { steps.has(:hang_up(result.output.size)) }
 
   // Its output is what the reader posted, and isn't taken until the reader has ended.
-  claim before Board.take_received() { Board.have_streams_ended returned true }
+  claim before Board.take_received() { Board.has_ended(:output) returned true }
   claim if succeeds {
     any Board.take_received() returned posted {
       result.output == posted.output and result.reader_left == posted.reader_left
@@ -103,7 +97,8 @@ fn Process.run_once(
   streams.start(:feed(sample, copy steps))
   streams.start(:read_output(copy steps, answer, limits.output_bytes))
   streams.start(:read_errors)
-  outcome = @watch(limits) catch e {
+  streams.start(:run_command)
+  outcome = watch(limits) catch e {
     end_run(bystanders)
     fail e
   }
@@ -123,29 +118,39 @@ fn Process.run_once(
   }
 }
 
-// Dropping the child has killed it, but not what it left behind if it exited by itself. Only
-// killing all of those is sure to free a stream that they hold up.
+// Only killing all of the command's processes is sure to free a thread that they hold up.
 fn end_run(bystanders: Bystanders) {
-  // The harm: the streams' threads are left waiting, and the tester with them.
+  // The harm: the other threads are left waiting, and the tester with them.
   claim Board.enter(:over) called
 
+  Board.enter(:stopping)
+  for _ in 0..max_rescues {
+    if has_let_go() { break }
+    leftovers.kill_held(bystanders)
+  }
+
+  // Dropping the child has killed it, but not what it left behind if it exited by itself.
   leftovers.kill(bystanders) catch e {
     Board.enter(:over)
     fail e
   }
 
   Board.enter(:over)
-  wait_for_streams(() => Board.have_streams_ended())
+  wait_for_threads(() => Role.all.all(role => Board.has_ended(role)))
 }
 
-fn wait_for_streams(is_done: nonblocking fn() -> Bool) {
+fn has_let_go() -> Bool {
+  as_cleanup(() => board.wait_until(watchdog.time_to_answer, () => Board.has_ended(:command)))
+}
+
+fn wait_for_threads(is_done: nonblocking fn() -> Bool) {
   _ = board.wait_until(test: () => is_done() or Board.failure() is not none)
   if Board.failure() is some(failure) { fail failure }
   if not is_done() { fail interruption() }
 }
 
-// Starts the command once its pipes are ready, and returns when its run is over.
-fn Process.watch(self, limits: Limits) -> Outcome {
+// Returns once the run has ended, and standard error has been read.
+fn watch(limits: Limits) -> Outcome {
   // After a nonzero exit, standard error is read for just the wait that's given. That's not part of
   // the run's length.
   claim before Board.end_errors(end) {
@@ -160,19 +165,9 @@ fn Process.watch(self, limits: Limits) -> Outcome {
     Board.end_errors called and Watchdog.elapsed returned result.elapsed
   }
 
-  wait_for_streams(() => Board.has_parcels())
-  options = exec.Start {
-    input: :conn(end_of(:input)),
-    output: :conn(end_of(:output)),
-    error: :conn(end_of(:errors)),
-    // As in a shell's pipeline, a process that the command leaves behind may finish the answer.
-    group: :tree_until_exit,
-  }
-
+  wait_for_threads(() => Board.launch() is not :preparing)
   var timer = Watchdog { last_look: Clock.monotonic() }
-  child = @start(options)
-  Board.enter(:running)
-  ending = wait_for_ending(child, limits, edit timer)
+  ending = wait_for_ending(limits, edit timer)
   elapsed = timer.elapsed(Clock.monotonic())
 
   wait = if ending is :exited(code) and code != 0 { limits.complaint_wait } else { 0s }
@@ -181,31 +176,12 @@ fn Process.watch(self, limits: Limits) -> Outcome {
   Outcome { ending, elapsed }
 }
 
-fn Process.start(self, options: exec.Start) -> exec.Child {
-  match exec.start(@command, options) {
-    :started(child) => child
-    :not_runnable => fail CannotTest { reason: "can't run {@name}: it isn't a program" }
-    :failed(cause) => fail CannotTest { reason: "can't run {@name}: {cause}" }
-  }
-}
-
-fn end_of(stream: Stream) -> net.ConnId {
-  handover.unpack(Board.take_parcel(stream) else panic("each stream has posted its pipe"))
-}
-
 // Waits until the command has exited and its output has ended, or it has to be stopped.
-fn wait_for_ending(child: exec.Child, limits: Limits, edit timer: Watchdog) -> Ending {
+fn wait_for_ending(limits: Limits, edit timer: Watchdog) -> Ending {
   // A run is only over once the command has exited and its output has ended.
   claim if succeeds and result is :exited(_) | :killed(_) {
     last Board.output returned some(news) and news.is_finished
   }
-
-  // The reader is told if the command has exited, so that it doesn't leave one that has.
-  claim before Board.output() {
-    last Exec.has_ended returned false or Board.enter(:exited) called
-  }
-
-  claim before Board.enter(_) { last Exec.has_ended returned true }
 
   // It has only hung if the time limit has passed since the last input, pause, stall or right
   // output. If the command could still be offered more, it has passed twice.
@@ -227,21 +203,25 @@ fn wait_for_ending(child: exec.Child, limits: Limits, edit timer: Watchdog) -> E
   }
 
   // The harm: it goes on waiting for a stream that the command holds up.
-  claim before Timer.sleep(_) {
+  claim before board.wait_until(_, _) {
     last Watchdog.look returned idle
       and last Board.input returned some(fed)
       and idle < limits.time_after(fed.stops_read) * (if fed.is_spent { 1 } else { 2 }) + 250ms
   }
 
   while tasks.yield_now() {
-    has_exited = Exec.has_ended(child)
-    if has_exited { Board.enter(:exited) }
+    ending = Board.ending()
     now = Clock.monotonic()
     input = Board.input() else panic("a stream posts news before its pipe")
     output = Board.output() else panic("a stream posts news before its pipe")
     if Board.failure() is some(failure) { fail failure }
     if output.size > limits.output_bytes { return :overflowed }
-    if has_exited and output.is_finished { return ending_of(child) }
+    if ending is some(own) and output.is_finished {
+      return match own {
+        :exited(code) => :exited(code)
+        :killed(signal) => :killed(signal)
+      }
+    }
 
     // The tester's own delays don't count against the command.
     busy_until = max(input.busy_until, output.busy_until)
@@ -251,20 +231,10 @@ fn wait_for_ending(child: exec.Child, limits: Limits, edit timer: Watchdog) -> E
     if idle >= watchdog.patience(limit, input.is_spent, has_seen_output) { return :hung }
     Board.set_overdue(if idle >= limit { input.busy_until } else { none })
 
-    // A wait for the child would return at once, again and again, if the child had been suspended.
-    _ = Timer.sleep(1ms)
+    _ = board.wait_until(1ms, () => Board.ending() != ending)
   }
 
   fail interruption()
-}
-
-fn ending_of(child: exec.Child) -> Ending {
-  match exec.wait_for_end(child) {
-    :exited(code) => :exited(code)
-    :killed(signal) => :killed(signal)
-    :timed_out => fail interruption()
-    :gone => panic("a child is only waited for once")
-  }
 }
 
 fn interruption() -> CannotTest { CannotTest { reason: "interrupted" } }

@@ -2,17 +2,19 @@
 import exec { FakeExec, FakeStreams, Orphan, Script, ScriptStep, Scripts }
 import sim
 import ./bench { Bench, Failure }
+import ./child { Program }
 import ./fakes { DirectHandover, bench_for, sample_of }
 import ./handover { Handover }
 
 with Exec, Scripts = FakeExec.new(), Net = FakeStreams.new(), Handover = DirectHandover {}
 
+fn filter() -> Program { Program.new("filter", []) }
+
 fn run_script(script: List<ScriptStep>, steps: [Step] = [], sample: Str = "a\nb\n") -> Run {
   Exec.register("filter", Script { steps: script })
   limits = Limits { time: 1s, output_bytes: 100 }
-  streams.with_threads(
-    () => Process.new("filter", []).run_once(sample_of(sample), steps, limits, none)
-  )
+  leftovers.adopt()
+  streams.with_threads(filter(), () => run_once(sample_of(sample), steps, limits, none))
 }
 
 // A scripted command takes its input at once. This makes each write look unread for a while, and
@@ -85,7 +87,7 @@ test "in a calm run, printing doesn't put off a hang" {
 }
 
 fn Bench.attempt_process(self, steps: [Step]) -> Failure? {
-  streams.with_threads(() => with Subject = Process.new("filter", []) { @attempt(steps) })
+  streams.with_threads(filter(), () => with Subject = Process.new() { @attempt(steps) })
 }
 
 // An awkward run, whose time limit is 2 s.
@@ -223,7 +225,7 @@ test "a process that was there before the run is left alone, however the run end
   Exec.orphans = before
   script: List<ScriptStep> = each([:read_to_end], [:sleep(1h)], [:stdout("x".repeat(101))])
   Exec.register("filter", Script { steps: script })
-  _ = streams.with_threads(() => with Subject = Process.new("filter", []) {
+  _ = streams.with_threads(filter(), () => with Subject = Process.new() {
     subject.run(sample_of("a\n"), [], Limits { time: 10ms, output_bytes: 100 })
   })
 

@@ -1,4 +1,4 @@
-// Serves each of the command's streams, on a thread of its own.
+// Serves each of the command's streams on a thread of its own, and starts a run's threads.
 //
 // Linux locks a pipe while a process waits in `splice`. Until that returns, any read, write or
 // close of the pipe waits too, even a nonblocking one. So a stream may be held up for as long as
@@ -8,7 +8,8 @@ import cores
 import exec
 import net
 import tasks
-import ./board { Board, InputNews, OutputNews, Received, Stream }
+import ./board { Board, InputNews, OutputNews, Received, Role }
+import ./child { Program }
 import ./feeder { Feeder }
 import ./handover
 import ./pipes { Pipe }
@@ -16,6 +17,7 @@ import ./progress { Progress }
 import ./readers { ErrorReader, OutputReader }
 import ./schedule { Step }
 import ./subject { CannotTest, Sample, SharedAnswer }
+import ./watchdog
 
 const longest_wait = 2ms
 const quick_looks = 200  // They take about as long as the shortest sleep.
@@ -24,23 +26,38 @@ pub type Job =
   | feed(sample: Sample, steps: List<Step>)
   | read_output(steps: List<Step>, answer: SharedAnswer?, max_bytes: Size)
   | read_errors
+  | run_command
+
+fn Job.role(self) -> Role {
+  match self {
+    :feed(_, _) => :input
+    :read_output(_, _, _) => :output
+    :read_errors => :errors
+    :run_command => :command
+  }
+}
 
 locked port Threads = cores.Crew<Job>
 
 default Threads = cores.Crew<Job>.new()
 
-// Jobs can be started during `body`. Only main's own task can call this.
-pub inline fn with_threads<R: Copy + Owned, E: Copy>(body: concurrent fn() -> R fails E) -> R {
-  cores.with_threads(Threads, body, job => serve(job))
+// Jobs can be started during `body`, and `program` is the command that they run. Only main's own
+// task can call this.
+pub inline fn with_threads<R: Copy + Owned, E: Copy>(
+  program: Program,
+  body: concurrent fn() -> R fails E,
+) -> R {
+  cores.with_threads(Threads, body, job => serve(job, program))
 }
 
 pub fn start(take job: Job) {
+  role = job.role()
   if Threads.start(job) { return }
   Board.post_failure(CannotTest { reason: "can't start a thread" })
-  Board.post_end()
+  Board.post_end(role)
 }
 
-fn serve(job: Job) {
+fn serve(job: Job, program: Program) {
   // A stream never asks to wait, and only the sample and the filler go into the pipes.
   claim Net.read never called and Net.write never called
   claim never uses Net.write except [
@@ -69,11 +86,12 @@ fn serve(job: Job) {
     :read_output(steps, answer, max_bytes) =>
       Board.post_received(read_output(steps, answer?.output else [], max_bytes))
     :read_errors => read_errors()
+    :run_command => child.run(program)
   } catch e {
     Board.post_failure(e)
   }
 
-  Board.post_end()
+  Board.post_end(job.role())
 }
 
 fn feed(sample: [u8], steps: [Step]) {
@@ -86,7 +104,7 @@ fn feed(sample: [u8], steps: [Step]) {
 
   // What's due at once is done before the command starts, so that the two can't race.
   Board.post_input(tend_input(edit feeder, sample))
-  hand_over(:input, feeder.pipe.read_end)
+  Board.post_parcel(:input, handover.pack(feeder.pipe.read_end))
   while not feeder.is_closed and run_goes_on() {
     wait_for_read(feeder.pipe, Clock.monotonic() - feeder.busy_until)
     Board.post_input(tend_input(edit feeder, sample))
@@ -136,8 +154,7 @@ fn read_output(steps: [Step], answer: [u8], max_bytes: Size) -> Received {
 
   var reader = OutputReader.open(steps), progress = Progress { at: Clock.monotonic() }
   Board.post_output(tend_output(edit reader, edit progress, answer))
-  hand_over(:output, reader.pipe.write_end)
-  Net.close(reader.pipe.write_end)  // The pipe doesn't end while this is open.
+  hand_over_write_end(:output, reader.pipe)
   while not reader.is_finished() and reader.received.size <= max_bytes and run_goes_on() {
     Board.post_output(tend_output(edit reader, edit progress, answer))
     if reader.wants_input(Clock.monotonic()) {
@@ -153,7 +170,7 @@ fn read_output(steps: [Step], answer: [u8], max_bytes: Size) -> Received {
 
 fn tend_output(edit reader: OutputReader, edit progress: Progress, answer: [u8]) -> OutputNews {
   claim before OutputReader.advance(_, _, has_exited) {
-    last Board.phase returned phase and has_exited == (phase == :exited)
+    last Board.ending returned ending and has_exited == (ending is not none)
   }
 
   claim reader.hang_up_at is none or reader.hang_up_at == old reader.hang_up_at
@@ -168,7 +185,7 @@ fn tend_output(edit reader: OutputReader, edit progress: Progress, answer: [u8])
   }
 
   now = Clock.monotonic()
-  reader.advance(now, command_has_exited: Board.phase() is :exited)
+  reader.advance(now, command_has_exited: Board.ending() is not none)
 
   // Only the right output counts as progress, or a command that prints forever would never be
   // stopped. The read may have been held up, so the clock is read again.
@@ -192,8 +209,7 @@ fn read_errors() {
   }
 
   var reader = ErrorReader.open()
-  hand_over(:errors, reader.pipe.write_end)
-  Net.close(reader.pipe.write_end)
+  hand_over_write_end(:errors, reader.pipe)
   loop {
     is_last_look = Board.errors_end() is some(end) and Clock.monotonic() >= end
     reader.advance()
@@ -205,10 +221,15 @@ fn read_errors() {
   keep_until_over(reader.pipe)
 }
 
-// Returns once the command has been started with this end of a pipe, or never will be.
-fn hand_over(stream: Stream, end: net.Conn) {
-  Board.post_parcel(stream, handover.pack(end))
-  _ = board.wait_until(test: () => Board.phase() is not :preparing)
+// The pipe doesn't end while the tester has its writing end. Only the last copy's close takes the
+// lock, so this one outlasts the start's, unless that's held up anyway.
+fn hand_over_write_end(stream: Role, pipe: Pipe) {
+  Board.post_parcel(stream, handover.pack(pipe.write_end))
+  _ = board.wait_until(watchdog.time_to_answer, () => {
+    Board.launch() is :started or Board.phase() is not :running
+  })
+
+  Net.close(pipe.write_end)
 }
 
 fn run_goes_on() -> Bool { tasks.yield_now() and Board.phase() is not :over }

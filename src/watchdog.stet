@@ -33,7 +33,7 @@ pub fn Watchdog.look(edit self, now: MonotonicTime, busy_until: MonotonicTime) -
   @idle
 }
 
-// A stream's thread that hasn't answered by then is taken to be held up by the command.
+// A thread that hasn't answered by then is taken to be held up by the command.
 pub const time_to_answer = 250ms
 
 // How long a command may be idle before it has hung. One that may yet be offered more input has the

@@ -1,0 +1,59 @@
+// Starts the command and holds it, on a thread of its own. A start ends with closing the tester's
+// copies of the pipes, which the command may have locked by then.
+import exec
+import net
+import system
+import tasks
+import ./board { Board, Role }
+import ./handover
+import ./subject { CannotTest }
+
+pub type Program { command: Command, name: Text }
+
+pub fn Program.new(program: Setting, arguments: [Text]) -> Program {
+  Program { command: exec.any_program(program, arguments), name: "{program}" }
+}
+
+// Returns once the command has ended, or is to be stopped. Dropping the child then kills it.
+pub fn run(program: Program) {
+  // Its ending is the one that the system gave.
+  claim before Board.post_ending(ending) {
+    match ending {
+      :exited(code) => exec.wait_for_end returned :exited(code)
+      :killed(signal) => exec.wait_for_end returned :killed(signal)
+    }
+  }
+
+  _ = board.wait_until(test: () => Board.has_parcels() or Board.phase() is not :running)
+  if not is_wanted() { return }
+  options = exec.Start {
+    input: :conn(end_of(:input)),
+    output: :conn(end_of(:output)),
+    error: :conn(end_of(:errors)),
+    // As in a shell's pipeline, a process that the command leaves behind may finish the answer.
+    group: :tree_until_exit,
+  }
+
+  Board.post_launch(:starting)
+  child = match exec.start(program.command, options) {
+    :started(started) => started
+    :not_runnable => fail CannotTest { reason: "can't run {program.name}: it isn't a program" }
+    :failed(cause) => fail CannotTest { reason: "can't run {program.name}: {cause}" }
+  }
+
+  Board.post_launch(:started)
+  while is_wanted() {
+    match tasks.limit_waits(2ms, () => exec.wait_for_end(child)) {
+      :exited(code) => return Board.post_ending(:exited(code))
+      :killed(signal) => return Board.post_ending(:killed(signal))
+      :timed_out => {}
+      :gone => panic("a child is only collected once")
+    }
+  }
+}
+
+fn is_wanted() -> Bool { tasks.yield_now() and Board.phase() is :running }
+
+fn end_of(stream: Role) -> net.ConnId {
+  handover.unpack(Board.take_parcel(stream) else panic("each stream has posted its pipe"))
+}
