@@ -79,9 +79,9 @@ look at those lines before you share it. To get them out:
 - Only whole lines are dropped, until no single one can go. A long line isn't shortened.
 - If the reader hangs up after one or more bytes, the case keeps all of its lines and pauses. That
   hang-up races with the command, and with less to do the command could finish first by chance. This
-  is the only race that's allowed for. A fault that depends on timing in another way can still shrink
-  to a case that sometimes passes, and a case that was chancy when it was found stays so. No number of
-  replays proves one steady.
+  is the only race that's allowed for. A fault that depends on timing in another way can still
+  shrink to a case that sometimes passes, and a case that was chancy when it was found stays so. No
+  number of replays proves one steady.
 - A cut or a pause stays just after the same byte, and goes if that byte's line does. One at byte 0
   stays there, and the other steps keep their numbers. The only line or step is never dropped.
 - Each smaller sample gets `--runs` calm runs, for its own answer and default time limit. It's kept if
@@ -288,12 +288,12 @@ every run that the reader only left at one of that run's hang-ups. That the test
 tested with each stream locked in `splice`. It can't free a pipe that's locked by a process which it
 can't kill, such as a server that the command passed the pipe to.
 
-Also only tested, there or on fake pipes in simulated time: that a clog leaves the right room, that a
-complaint is noticed, even a late one, that a hang or a flood is noticed in time, that suspending the tester isn't
-taken for a hang or a slow command, and that the tester finishes.
+Also only tested, there or on fake pipes in simulated time: that a clog leaves the right room, that
+a complaint is noticed, even a late one, that a hang or a flood is noticed in time, that suspending
+the tester isn't taken for a hang or a slow command, and that the tester finishes.
 
 The choice of schedules, that a slow starter meets their waits, how small a shrunk case or sample
-gets, that a step only goes with its line, that a hang-up keeps its lines and pauses, that a saved case fails again, the checks on it, that
-`--save` spares the sample, the replayed case, the expected output and the command's files, exit codes 2 and 3, the replay
-line and the wording of the report are only tested too. A PASS means that these schedules found no
-fault, and not that none could.
+gets, that a step only goes with its line, that a hang-up keeps its lines and pauses, that a saved
+case fails again, the checks on it, that `--save` spares the sample, the replayed case, the expected
+output and the command's files, exit codes 2 and 3, the replay line and the wording of the report
+are only tested too. A PASS means that these schedules found no fault, and not that none could.

@@ -56,7 +56,11 @@ SlowReader is Net {
     attach_to_task
 
   fn write_some(self, c: net.Conn, bytes: [u8]) -> Net.write_some {
-    Unread.hold(Clock.monotonic() + if bytes.has('!') { 1h } else { @delay })
+    is_filler = bytes.has(0)  // That goes into the output pipe, before or after the input's write.
+    if not is_filler {
+      Unread.hold(Clock.monotonic() + if bytes.has('!') { 1h } else { @delay })
+    }
+
     Net.write_some(c, bytes)
   }
 
