@@ -1,5 +1,8 @@
 # Reviews
 
+Bugs 1 to 4 below have been fixed since, and so has `--save` replacing the filter. The other gaps
+remain.
+
 ## 2027-01-06, at b75c966
 
 I tried 13 standard filters on a 650 KB sample; empty, one-byte and binary samples; faulty filters,
