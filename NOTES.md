@@ -7,28 +7,23 @@ None.
 1. My command gets exactly the bytes of my sample, in order, however they're cut.
 2. My command isn't blamed for dying of a broken pipe after the reader left.
 3. A wrong or partial answer on an open pipe never passes, even if my command reports success. Nor
-   does a hang.
+   does a command that really hangs, which is always stopped.
 4. If my command's calm runs disagree on my sample, or between the replays of a smaller one, it's
    called unstable, and no schedule is blamed.
-5. The case that I'm shown really failed, is no larger than the one first found, and replays as it
-   was saved.
+5. The case that I'm shown really failed against calm runs of its own sample, is no larger than the
+   one first found, and replays as it was saved. With `--shrink-sample`, its file alone is enough.
 6. The tester never deadlocks, whichever calls my command uses on its streams, and leaves none of
    its processes running. It kills none that was there before the run.
 7. No calm run is split inside a valid character, between CR and LF, or inside a line of at most
    65,536 bytes.
 8. A command whose first calm runs all fail with a complaint, which comes within 2 s of the run's
    end, never gets a PASS.
-9. By default, my command isn't called hung for needing one more calm run's time for each cut that
-   it has read, up to 30 s.
-10. A command that really hangs never passes, and is always stopped.
-11. A `--timeout` that I give is the limit that's used.
-12. With `--shrink-sample`, the small case really failed against calm runs of its own sample, and
-    its file alone replays those same bytes and steps.
-13. Its sample is only whole lines of mine, in order, and each cut or pause still follows the same
-    byte.
-14. A smaller sample that's passed over never costs me the failure that was found.
-15. With `--expect`, a command whose whole output differs from my file never gets a PASS.
-16. `--save` never replaces my command, or a file that's one of its arguments.
+9. A `--timeout` that I give is the limit that's used. Without one, my command isn't called hung for
+   needing one more calm run's time for each cut that it has read, up to 30 s.
+10. A smaller sample is only whole lines of mine, in order, and each cut or pause still follows the
+    same byte. One that's passed over never costs me the failure that was found.
+11. With `--expect`, a command whose whole output differs from my file never gets a PASS.
+12. `--save` never replaces my command, or a file that's one of its arguments.
 
 ## Other rules
 - Calm runs use a pipe, and never a file, on which sound commands such as `wc` and `gzip` answer
