@@ -1,10 +1,10 @@
 // All that the threads of a run tell each other. One of them watches the run, one holds the
 // command, and each of the others serves one of its streams.
-import net
 import tasks
 import ./subject { CannotTest }
 
-pub type Role = input | output | errors | command
+// The threads that the watcher starts for each run.
+pub type Thread = feeder | output_reader | error_reader | holder
 
 // Once a run is `over`, its processes are gone.
 pub type Phase = running | stopping | over
@@ -35,7 +35,6 @@ type Notices {
   overdue_at: MonotonicTime? = none,  // the input's `busy_until`, if the command is overdue
   errors_end_at: MonotonicTime? = none,
   // From the others.
-  parcels: Map<Role, net.MovableConn> = Map(),
   current_launch: Launch = :preparing,
   command_ending: OwnEnding? = none,
   input_news: InputNews? = none,
@@ -43,7 +42,7 @@ type Notices {
   received: Received = Received {},
   errors: List<u8>? = none,
   first_failure: CannotTest? = none,
-  ended: List<Role> = [],
+  ended: List<Thread> = [],
 }
 
 pub locked port Board = Notices {
@@ -54,9 +53,6 @@ pub locked port Board = Notices {
   overdue,
   end_errors,
   errors_end,
-  post_parcel,
-  has_parcels,
-  take_parcel,
   post_launch,
   launch,
   post_ending,
@@ -85,6 +81,9 @@ pub fn wait_until(longest: Duration = forever, test: nonblocking fn() -> Bool) -
   changed.wait_until(longest, test)
 }
 
+// Call this after changing anything else that a `wait_until` tests.
+pub fn wake_all() { changed.wake_all() }
+
 fn Notices.clear(edit self) { self = Notices {} }
 
 fn Notices.enter(edit self, phase: Phase) {
@@ -97,17 +96,6 @@ fn Notices.set_overdue(edit self, busy_until: MonotonicTime?) { @overdue_at = bu
 fn Notices.overdue(self) -> MonotonicTime? { @overdue_at }
 fn Notices.end_errors(edit self, at: MonotonicTime) { @errors_end_at = at }
 fn Notices.errors_end(self) -> MonotonicTime? { @errors_end_at }
-
-fn Notices.post_parcel(edit self, stream: Role, take parcel: net.MovableConn) {
-  @parcels[stream] = parcel
-  changed.wake_all()
-}
-
-fn Notices.has_parcels(self) -> Bool {
-  Role.all.all(role => role is :command or @parcels.has(role))
-}
-
-fn Notices.take_parcel(edit self, stream: Role) -> net.MovableConn? { @parcels.swap_remove(stream) }
 
 fn Notices.post_launch(edit self, launch: Launch) {
   @current_launch = launch
@@ -143,9 +131,9 @@ fn Notices.post_failure(edit self, take failure: CannotTest) {
 
 fn Notices.failure(self) -> CannotTest? { @first_failure }
 
-fn Notices.post_end(edit self, role: Role) {
-  @ended.push(role)
+fn Notices.post_end(edit self, thread: Thread) {
+  @ended.push(thread)
   changed.wake_all()
 }
 
-fn Notices.has_ended(self, role: Role) -> Bool { @ended.has(role) }
+fn Notices.has_ended(self, thread: Thread) -> Bool { @ended.has(thread) }

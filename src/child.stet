@@ -1,10 +1,9 @@
 // Starts the command and holds it, on a thread of its own. A start ends with closing the tester's
 // copies of the pipes, which the command may have locked by then.
 import exec
-import net
 import system
 import tasks
-import ./board { Board, Role }
+import ./board { Board }
 import ./handover
 import ./subject { CannotTest }
 
@@ -24,12 +23,12 @@ pub fn run(program: Program) {
     }
   }
 
-  _ = board.wait_until(test: () => Board.has_parcels() or Board.phase() is not :running)
+  _ = board.wait_until(test: () => handover.has_all_pipes() or Board.phase() is not :running)
   if not is_wanted() { return }
   options = exec.Start {
-    input: :conn(end_of(:input)),
-    output: :conn(end_of(:output)),
-    error: :conn(end_of(:errors)),
+    input: :conn(handover.receive(:input)),
+    output: :conn(handover.receive(:output)),
+    error: :conn(handover.receive(:error)),
     // As in a shell's pipeline, a process that the command leaves behind may finish the answer.
     group: :tree_until_exit,
   }
@@ -53,7 +52,3 @@ pub fn run(program: Program) {
 }
 
 fn is_wanted() -> Bool { tasks.yield_now() and Board.phase() is :running }
-
-fn end_of(stream: Role) -> net.ConnId {
-  handover.unpack(Board.take_parcel(stream) else panic("each stream has posted its pipe"))
-}

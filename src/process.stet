@@ -3,7 +3,8 @@
 import exec
 import net
 import tasks
-import ./board { Board, Role }
+import ./board { Board, Thread }
+import ./handover
 import ./leftovers { Bystanders }
 import ./schedule { Step }
 import ./streams
@@ -83,7 +84,7 @@ fn run_once(sample: Sample, steps: [Step], limits: Limits, answer: SharedAnswer?
   claim if succeeds and result.reader_left { steps.has(:hang_up(result.output.size)) }
 
   // Its output is what the reader posted, and isn't taken until the reader has ended.
-  claim before Board.take_received() { Board.has_ended(:output) returned true }
+  claim before Board.take_received() { Board.has_ended(:output_reader) returned true }
   claim if succeeds {
     any Board.take_received() returned posted {
       result.output == posted.output and result.reader_left == posted.reader_left
@@ -94,6 +95,7 @@ fn run_once(sample: Sample, steps: [Step], limits: Limits, answer: SharedAnswer?
 
   bystanders = leftovers.bystanders()
   Board.clear()
+  handover.clear()
   streams.start(:feed(sample, copy steps))
   streams.start(:read_output(copy steps, answer, limits.output_bytes))
   streams.start(:read_errors)
@@ -136,11 +138,11 @@ fn end_run(bystanders: Bystanders) {
   }
 
   Board.enter(:over)
-  wait_for_threads(() => Role.all.all(role => Board.has_ended(role)))
+  wait_for_threads(() => Thread.all.all(thread => Board.has_ended(thread)))
 }
 
 fn has_let_go() -> Bool {
-  as_cleanup(() => board.wait_until(watchdog.time_to_answer, () => Board.has_ended(:command)))
+  as_cleanup(() => board.wait_until(watchdog.time_to_answer, () => Board.has_ended(:holder)))
 }
 
 fn wait_for_threads(is_done: nonblocking fn() -> Bool) {

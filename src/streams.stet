@@ -5,10 +5,10 @@
 // the command lives, and nothing else may depend on it.
 import clock { Timer }
 import cores
-import exec
+import exec { Stream }
 import net
 import tasks
-import ./board { Board, InputNews, OutputNews, Received, Role }
+import ./board { Board, InputNews, OutputNews, Received, Thread }
 import ./child { Program }
 import ./feeder { Feeder }
 import ./handover
@@ -28,12 +28,12 @@ pub type Job =
   | read_errors
   | run_command
 
-fn Job.role(self) -> Role {
+fn Job.thread(self) -> Thread {
   match self {
-    :feed(_, _) => :input
-    :read_output(_, _, _) => :output
-    :read_errors => :errors
-    :run_command => :command
+    :feed(_, _) => :feeder
+    :read_output(_, _, _) => :output_reader
+    :read_errors => :error_reader
+    :run_command => :holder
   }
 }
 
@@ -51,10 +51,10 @@ pub inline fn with_threads<R: Copy + Owned, E: Copy>(
 }
 
 pub fn start(take job: Job) {
-  role = job.role()
+  thread = job.thread()
   if Threads.start(job) { return }
   Board.post_failure(CannotTest { reason: "can't start a thread" })
-  Board.post_end(role)
+  Board.post_end(thread)
 }
 
 fn serve(job: Job, program: Program) {
@@ -91,7 +91,7 @@ fn serve(job: Job, program: Program) {
     Board.post_failure(e)
   }
 
-  Board.post_end(job.role())
+  Board.post_end(job.thread())
 }
 
 fn feed(sample: [u8], steps: [Step]) {
@@ -104,7 +104,7 @@ fn feed(sample: [u8], steps: [Step]) {
 
   // What's due at once is done before the command starts, so that the two can't race.
   Board.post_input(tend_input(edit feeder, sample))
-  Board.post_parcel(:input, handover.pack(feeder.pipe.read_end))
+  handover.send(:input, feeder.pipe.read_end)
   while not feeder.is_closed and run_goes_on() {
     wait_for_read(feeder.pipe, Clock.monotonic() - feeder.busy_until)
     Board.post_input(tend_input(edit feeder, sample))
@@ -209,7 +209,7 @@ fn read_errors() {
   }
 
   var reader = ErrorReader.open()
-  hand_over_write_end(:errors, reader.pipe)
+  hand_over_write_end(:error, reader.pipe)
   loop {
     is_last_look = Board.errors_end() is some(end) and Clock.monotonic() >= end
     reader.advance()
@@ -223,8 +223,8 @@ fn read_errors() {
 
 // The pipe doesn't end while the tester has its writing end. Only the last copy's close takes the
 // lock, so this one outlasts the start's, unless that's held up anyway.
-fn hand_over_write_end(stream: Role, pipe: Pipe) {
-  Board.post_parcel(stream, handover.pack(pipe.write_end))
+fn hand_over_write_end(stream: Stream, pipe: Pipe) {
+  handover.send(stream, pipe.write_end)
   _ = board.wait_until(watchdog.time_to_answer, () => {
     Board.launch() is :started or Board.phase() is not :running
   })
