@@ -1,7 +1,7 @@
-// All that the threads of a run tell each other. One of them watches the run, one holds the
-// command, and each of the others serves one of its streams.
+// What the threads of a run tell each other. The watcher gives orders, and the others post news.
 import tasks
 import ./subject { CannotTest }
+import ./verdict { Ending }
 
 // The threads that the watcher starts for each run.
 pub type Thread = feeder | output_reader | error_reader | holder
@@ -9,10 +9,11 @@ pub type Thread = feeder | output_reader | error_reader | holder
 // Once a run is `over`, its processes are gone.
 pub type Phase = running | stopping | over
 
-// How far the command's own thread has got.
+// How far the holder has got with starting the command.
 pub type Launch = preparing | starting | started
 
-pub type OwnEnding = exited(code: Int) | killed(signal: Int)
+// An ending that the system reports, unlike those that the watcher decides on.
+pub type Exit = Ending where it is :exited(_) | :killed(_)
 
 pub data InputNews {
   busy_until: MonotonicTime,  // when it last made progress, or when its pause ends
@@ -27,48 +28,49 @@ pub data OutputNews {
   is_finished: Bool = false,
 }
 
+pub data Orders {
+  phase: Phase = :running,
+  overdue_at: MonotonicTime? = none,          // the input's `busy_until`, if the command is overdue
+  complaint_deadline: MonotonicTime? = none,  // when to stop reading standard error
+}
+
+pub data News {
+  launch: Launch = :preparing,
+  exit: Exit? = none,
+  input: InputNews? = none,
+  output: OutputNews? = none,
+  error_tail: List<u8>? = none,  // none until standard error has been read
+  failure: CannotTest? = none,   // the first that any thread had
+  signed_off: List<Thread> = [],
+}
+
+// The output may be large, so it's taken once, and isn't copied with the news.
 pub data Received { output: List<u8> = [], reader_left: Bool = false }
 
 type Notices {
-  // From the watcher.
-  current_phase: Phase = :running,
-  overdue_at: MonotonicTime? = none,  // the input's `busy_until`, if the command is overdue
-  errors_end_at: MonotonicTime? = none,
-  // From the others.
-  current_launch: Launch = :preparing,
-  command_ending: OwnEnding? = none,
-  input_news: InputNews? = none,
-  output_news: OutputNews? = none,
+  current_orders: Orders = Orders {},
+  latest_news: News = News {},
   received: Received = Received {},
-  errors: List<u8>? = none,
-  first_failure: CannotTest? = none,
-  ended: List<Thread> = [],
 }
 
 pub locked port Board = Notices {
+  // The watcher calls these,
   clear,
-  enter,
-  phase,
+  set_phase,
   set_overdue,
-  overdue,
-  end_errors,
-  errors_end,
-  post_launch,
-  launch,
-  post_ending,
-  ending,
-  post_input,
-  input,
-  post_output,
-  output,
-  post_received,
+  set_complaint_deadline,
   take_received,
+  // the other threads these,
+  post_launch,
+  post_exit,
+  post_input,
+  post_output,
+  post_received,
   post_error_tail,
-  error_tail,
-  post_failure,
-  failure,
-  post_end,
-  has_ended,
+  sign_off,
+  // and any thread these.
+  orders,
+  news,
 }
 
 default Board = Notices {}
@@ -86,54 +88,44 @@ pub fn wake_all() { changed.wake_all() }
 
 fn Notices.clear(edit self) { self = Notices {} }
 
-fn Notices.enter(edit self, phase: Phase) {
-  @current_phase = phase
-  changed.wake_all()
+fn Notices.set_phase(edit self, phase: Phase) {
+  @current_orders.phase = phase
+  wake_all()
 }
 
-fn Notices.phase(self) -> Phase { @current_phase }
-fn Notices.set_overdue(edit self, busy_until: MonotonicTime?) { @overdue_at = busy_until }
-fn Notices.overdue(self) -> MonotonicTime? { @overdue_at }
-fn Notices.end_errors(edit self, at: MonotonicTime) { @errors_end_at = at }
-fn Notices.errors_end(self) -> MonotonicTime? { @errors_end_at }
+fn Notices.set_overdue(edit self, at: MonotonicTime?) { @current_orders.overdue_at = at }
 
-fn Notices.post_launch(edit self, launch: Launch) {
-  @current_launch = launch
-  changed.wake_all()
+fn Notices.set_complaint_deadline(edit self, at: MonotonicTime) {
+  @current_orders.complaint_deadline = at
 }
 
-fn Notices.launch(self) -> Launch { @current_launch }
-
-fn Notices.post_ending(edit self, ending: OwnEnding) {
-  @command_ending = ending
-  changed.wake_all()
-}
-
-fn Notices.ending(self) -> OwnEnding? { @command_ending }
-fn Notices.post_input(edit self, news: InputNews) { @input_news = news }
-fn Notices.input(self) -> InputNews? { @input_news }
-fn Notices.post_output(edit self, news: OutputNews) { @output_news = news }
-fn Notices.output(self) -> OutputNews? { @output_news }
-fn Notices.post_received(edit self, take received: Received) { @received = received }
 fn Notices.take_received(edit self) -> Received { replace(edit @received, Received {}) }
 
+fn Notices.post_launch(edit self, launch: Launch) {
+  @latest_news.launch = launch
+  wake_all()
+}
+
+fn Notices.post_exit(edit self, exit: Exit) {
+  @latest_news.exit = exit
+  wake_all()
+}
+
+fn Notices.post_input(edit self, input: InputNews) { @latest_news.input = input }
+fn Notices.post_output(edit self, output: OutputNews) { @latest_news.output = output }
+fn Notices.post_received(edit self, take received: Received) { @received = received }
+
 fn Notices.post_error_tail(edit self, take tail: List<u8>) {
-  @errors = tail
-  changed.wake_all()
+  @latest_news.error_tail = tail
+  wake_all()
 }
 
-fn Notices.error_tail(self) -> List<u8>? { @errors }
-
-fn Notices.post_failure(edit self, take failure: CannotTest) {
-  if @first_failure is none { @first_failure = failure }
-  changed.wake_all()
+// This is the last thing that a thread does in a run.
+fn Notices.sign_off(edit self, thread: Thread, take failure: CannotTest?) {
+  if @latest_news.failure is none { @latest_news.failure = failure }
+  @latest_news.signed_off.push(thread)
+  wake_all()
 }
 
-fn Notices.failure(self) -> CannotTest? { @first_failure }
-
-fn Notices.post_end(edit self, thread: Thread) {
-  @ended.push(thread)
-  changed.wake_all()
-}
-
-fn Notices.has_ended(self, thread: Thread) -> Bool { @ended.has(thread) }
+fn Notices.orders(self) -> Orders { @current_orders }
+fn Notices.news(self) -> News { @latest_news }

@@ -16,14 +16,15 @@ pub fn Program.new(program: Setting, arguments: [Text]) -> Program {
 // Returns once the command has ended, or is to be stopped. Dropping the child then kills it.
 pub fn run(program: Program) {
   // Its ending is the one that the system gave.
-  claim before Board.post_ending(ending) {
-    match ending {
+  claim before Board.post_exit(exit) {
+    match exit {
       :exited(code) => exec.wait_for_end returned :exited(code)
       :killed(signal) => exec.wait_for_end returned :killed(signal)
+      :hung | :overflowed => false
     }
   }
 
-  _ = board.wait_until(test: () => handover.has_all_pipes() or Board.phase() is not :running)
+  _ = board.wait_until(test: () => handover.has_all_pipes() or Board.orders().phase is not :running)
   if not is_wanted() { return }
   options = exec.Start {
     input: :conn(handover.receive(:input)),
@@ -43,12 +44,12 @@ pub fn run(program: Program) {
   Board.post_launch(:started)
   while is_wanted() {
     match tasks.limit_waits(2ms, () => exec.wait_for_end(child)) {
-      :exited(code) => return Board.post_ending(:exited(code))
-      :killed(signal) => return Board.post_ending(:killed(signal))
+      :exited(code) => return Board.post_exit(:exited(code))
+      :killed(signal) => return Board.post_exit(:killed(signal))
       :timed_out => {}
       :gone => panic("a child is only collected once")
     }
   }
 }
 
-fn is_wanted() -> Bool { tasks.yield_now() and Board.phase() is :running }
+fn is_wanted() -> Bool { tasks.yield_now() and Board.orders().phase is :running }

@@ -3,7 +3,7 @@
 import exec
 import net
 import tasks
-import ./board { Board, Thread }
+import ./board { Board, News, Thread }
 import ./handover
 import ./leftovers { Bystanders }
 import ./schedule { Step }
@@ -74,9 +74,10 @@ fn run_once(sample: Sample, steps: [Step], limits: Limits, answer: SharedAnswer?
   claim if succeeds { wait_for_ending returned result.ending }
   claim if succeeds {
     match result.ending {
-      :exited(code) => Board.ending returned some(:exited(code))
-      :killed(signal) => Board.ending returned some(:killed(signal))
-      :overflowed => any Board.output() returned some(news) { news.size > limits.output_bytes }
+      :exited(_) | :killed(_) => any Board.news() returned news { news.exit == result.ending }
+      :overflowed => any Board.news() returned news {
+        news.output is some(read) and read.size > limits.output_bytes
+      }
       :hung => true
     }
   }
@@ -84,14 +85,19 @@ fn run_once(sample: Sample, steps: [Step], limits: Limits, answer: SharedAnswer?
   claim if succeeds and result.reader_left { steps.has(:hang_up(result.output.size)) }
 
   // Its output is what the reader posted, and isn't taken until the reader has ended.
-  claim before Board.take_received() { Board.has_ended(:output_reader) returned true }
+  claim before Board.take_received() {
+    any Board.news() returned news { news.signed_off.has(:output_reader) }
+  }
+
   claim if succeeds {
     any Board.take_received() returned posted {
       result.output == posted.output and result.reader_left == posted.reader_left
     }
   }
 
-  claim if succeeds { Board.error_tail returned some(result.error_tail) }
+  claim if succeeds {
+    last Board.news returned news and news.error_tail == result.error_tail
+  }
 
   bystanders = leftovers.bystanders()
   Board.clear()
@@ -115,7 +121,7 @@ fn run_once(sample: Sample, steps: [Step], limits: Limits, answer: SharedAnswer?
     reader_left: received.reader_left,
     output: received.output,
     ending: outcome.ending,
-    error_tail: Board.error_tail() else panic("standard error has been read"),
+    error_tail: Board.news().error_tail else panic("standard error has been read"),
     elapsed: outcome.elapsed,
   }
 }
@@ -123,9 +129,9 @@ fn run_once(sample: Sample, steps: [Step], limits: Limits, answer: SharedAnswer?
 // Only killing all of the command's processes is sure to free a thread that they hold up.
 fn end_run(bystanders: Bystanders) {
   // The harm: the other threads are left waiting, and the tester with them.
-  claim Board.enter(:over) called
+  claim Board.set_phase(:over) called
 
-  Board.enter(:stopping)
+  Board.set_phase(:stopping)
   for _ in 0..max_rescues {
     if has_let_go() { break }
     leftovers.kill_held(bystanders)
@@ -133,48 +139,56 @@ fn end_run(bystanders: Bystanders) {
 
   // Dropping the child has killed it, but not what it left behind if it exited by itself.
   leftovers.kill(bystanders) catch e {
-    Board.enter(:over)
+    Board.set_phase(:over)
     fail e
   }
 
-  Board.enter(:over)
-  wait_for_threads(() => Thread.all.all(thread => Board.has_ended(thread)))
+  Board.set_phase(:over)
+  wait_for_news(news => Thread.all.all(thread => news.signed_off.has(thread)))
 }
 
 fn has_let_go() -> Bool {
-  as_cleanup(() => board.wait_until(watchdog.time_to_answer, () => Board.has_ended(:holder)))
+  as_cleanup(() => {
+    board.wait_until(watchdog.time_to_answer, () => Board.news().signed_off.has(:holder))
+  })
 }
 
-fn wait_for_threads(is_done: nonblocking fn() -> Bool) {
-  _ = board.wait_until(test: () => is_done() or Board.failure() is not none)
-  if Board.failure() is some(failure) { fail failure }
-  if not is_done() { fail interruption() }
+// Fails if a thread has failed, or if the run is interrupted first.
+fn wait_for_news(is_awaited: nonblocking fn(News) -> Bool) {
+  _ = board.wait_until(test: () => {
+    latest = Board.news()
+    is_awaited(latest) or latest.failure is not none
+  })
+
+  news = Board.news()
+  if news.failure is some(failure) { fail failure }
+  if not is_awaited(news) { fail interruption() }
 }
 
 // Returns once the run has ended, and standard error has been read.
 fn watch(limits: Limits) -> Outcome {
   // After a nonzero exit, standard error is read for just the wait that's given. That's not part of
   // the run's length.
-  claim before Board.end_errors(end) {
+  claim before Board.set_complaint_deadline(end) {
     last wait_for_ending returned ending
       and last Clock.monotonic() returned now
       and end
         == now + if ending is :exited(code) and code != 0 { limits.complaint_wait } else { 0s }
   }
 
-  claim before Watchdog.elapsed(_, _) { Board.end_errors never called }
+  claim before Watchdog.elapsed(_, _) { Board.set_complaint_deadline never called }
   claim if succeeds {
-    Board.end_errors called and Watchdog.elapsed returned result.elapsed
+    Board.set_complaint_deadline called and Watchdog.elapsed returned result.elapsed
   }
 
-  wait_for_threads(() => Board.launch() is not :preparing)
+  wait_for_news(news => news.launch is not :preparing)
   var timer = Watchdog { last_look: Clock.monotonic() }
   ending = wait_for_ending(limits, edit timer)
   elapsed = timer.elapsed(Clock.monotonic())
 
   wait = if ending is :exited(code) and code != 0 { limits.complaint_wait } else { 0s }
-  Board.end_errors(Clock.monotonic() + wait)
-  _ = board.wait_until(wait + watchdog.time_to_answer, () => Board.error_tail() is not none)
+  Board.set_complaint_deadline(Clock.monotonic() + wait)
+  _ = board.wait_until(wait + watchdog.time_to_answer, () => Board.news().error_tail is not none)
   Outcome { ending, elapsed }
 }
 
@@ -182,15 +196,16 @@ fn watch(limits: Limits) -> Outcome {
 fn wait_for_ending(limits: Limits, edit timer: Watchdog) -> Ending {
   // A run is only over once the command has exited and its output has ended.
   claim if succeeds and result is :exited(_) | :killed(_) {
-    last Board.output returned some(news) and news.is_finished
+    last Board.news returned news and news.output is some(read) and read.is_finished
   }
 
   // It has only hung if the time limit has passed since the last input, pause, stall or right
   // output. If the command could still be offered more, it has passed twice.
   claim if succeeds and result is :hung {
     last Clock.monotonic() returned now
-      and last Board.input returned some(fed)
-      and last Board.output returned some(read)
+      and last Board.news returned news
+      and news.input is some(fed)
+      and news.output is some(read)
       and now - max(fed.busy_until, read.busy_until)
         >= limits.time_after(fed.stops_read) * if fed.is_spent { 1 } else { 2 }
   }
@@ -199,7 +214,8 @@ fn wait_for_ending(limits: Limits, edit timer: Watchdog) -> Ending {
   claim before Board.set_overdue(overdue) {
     overdue is none
       or (last Clock.monotonic() returned now
-        and last Board.input returned some(fed)
+        and last Board.news returned news
+        and news.input is some(fed)
         and overdue == fed.busy_until
         and now - fed.busy_until >= limits.time_after(fed.stops_read))
   }
@@ -207,23 +223,19 @@ fn wait_for_ending(limits: Limits, edit timer: Watchdog) -> Ending {
   // The harm: it goes on waiting for a stream that the command holds up.
   claim before board.wait_until(_, _) {
     last Watchdog.look returned idle
-      and last Board.input returned some(fed)
+      and last Board.news returned news
+      and news.input is some(fed)
       and idle < limits.time_after(fed.stops_read) * (if fed.is_spent { 1 } else { 2 }) + 250ms
   }
 
   while tasks.yield_now() {
-    ending = Board.ending()
     now = Clock.monotonic()
-    input = Board.input() else panic("a stream posts news before its pipe")
-    output = Board.output() else panic("a stream posts news before its pipe")
-    if Board.failure() is some(failure) { fail failure }
+    news = Board.news()
+    input = news.input else panic("a stream posts news before it sends its pipe")
+    output = news.output else panic("a stream posts news before it sends its pipe")
+    if news.failure is some(failure) { fail failure }
     if output.size > limits.output_bytes { return :overflowed }
-    if ending is some(own) and output.is_finished {
-      return match own {
-        :exited(code) => :exited(code)
-        :killed(signal) => :killed(signal)
-      }
-    }
+    if news.exit is some(exit) and output.is_finished { return exit }
 
     // The tester's own delays don't count against the command.
     busy_until = max(input.busy_until, output.busy_until)
@@ -233,7 +245,7 @@ fn wait_for_ending(limits: Limits, edit timer: Watchdog) -> Ending {
     if idle >= watchdog.patience(limit, input.is_spent, has_seen_output) { return :hung }
     Board.set_overdue(if idle >= limit { input.busy_until } else { none })
 
-    _ = board.wait_until(1ms, () => Board.ending() != ending)
+    _ = board.wait_until(1ms, () => Board.news().exit != news.exit)
   }
 
   fail interruption()

@@ -53,8 +53,7 @@ pub inline fn with_threads<R: Copy + Owned, E: Copy>(
 pub fn start(take job: Job) {
   thread = job.thread()
   if Threads.start(job) { return }
-  Board.post_failure(CannotTest { reason: "can't start a thread" })
-  Board.post_end(thread)
+  Board.sign_off(thread, CannotTest { reason: "can't start a thread" })
 }
 
 fn serve(job: Job, program: Program) {
@@ -79,7 +78,7 @@ fn serve(job: Job, program: Program) {
   }
 
   claim before Board.post_received(posted) { read_output returned posted }
-  claim Board.post_end.calls.size == 1
+  claim Board.sign_off.calls.size == 1
 
   match job {
     :feed(sample, steps) => feed(sample, steps)
@@ -88,10 +87,10 @@ fn serve(job: Job, program: Program) {
     :read_errors => read_errors()
     :run_command => child.run(program)
   } catch e {
-    Board.post_failure(e)
+    return Board.sign_off(job.thread(), e)
   }
 
-  Board.post_end(job.thread())
+  Board.sign_off(job.thread(), none)
 }
 
 fn feed(sample: [u8], steps: [Step]) {
@@ -123,12 +122,12 @@ fn tend_input(edit feeder: Feeder, sample: [u8]) -> InputNews {
   // The cuts are only given up if the watcher found the command overdue, and it's read nothing
   // since.
   claim before Feeder.offer_more(offering, _, _) {
-    last Board.overdue returned some(offering.busy_until)
+    last Board.orders returned orders and orders.overdue_at == offering.busy_until
   }
 
   now = Clock.monotonic()
   feeder.advance(sample, now)
-  is_overdue = Board.overdue() == feeder.busy_until and now > feeder.busy_until
+  is_overdue = Board.orders().overdue_at == feeder.busy_until and now > feeder.busy_until
   has_run_out = is_overdue and not feeder.offer_more(sample, now)
   InputNews {
     busy_until: feeder.busy_until,
@@ -170,7 +169,7 @@ fn read_output(steps: [Step], answer: [u8], max_bytes: Size) -> Received {
 
 fn tend_output(edit reader: OutputReader, edit progress: Progress, answer: [u8]) -> OutputNews {
   claim before OutputReader.advance(_, _, has_exited) {
-    last Board.ending returned ending and has_exited == (ending is not none)
+    last Board.news returned news and has_exited == (news.exit is not none)
   }
 
   claim reader.hang_up_at is none or reader.hang_up_at == old reader.hang_up_at
@@ -185,7 +184,7 @@ fn tend_output(edit reader: OutputReader, edit progress: Progress, answer: [u8])
   }
 
   now = Clock.monotonic()
-  reader.advance(now, command_has_exited: Board.ending() is not none)
+  reader.advance(now, command_has_exited: Board.news().exit is not none)
 
   // Only the right output counts as progress, or a command that prints forever would never be
   // stopped. The read may have been held up, so the clock is read again.
@@ -204,14 +203,15 @@ fn read_errors() {
   claim before Board.post_error_tail(_) {
     (last ErrorReader.advance(reader) returned _ and not reader.is_reading)
       or last run_goes_on returned false
-      or (last Board.errors_end returned some(end)
-        and any Clock.monotonic() returned now { now >= end })
+      or any Board.orders() returned orders {
+        orders.complaint_deadline is some(end) and any Clock.monotonic() returned now { now >= end }
+      }
   }
 
   var reader = ErrorReader.open()
   hand_over_write_end(:error, reader.pipe)
   loop {
-    is_last_look = Board.errors_end() is some(end) and Clock.monotonic() >= end
+    is_last_look = Board.orders().complaint_deadline is some(end) and Clock.monotonic() >= end
     reader.advance()
     if is_last_look or not reader.is_reading or not run_goes_on() { break }
     wait_for_bytes(reader.pipe)
@@ -226,13 +226,13 @@ fn read_errors() {
 fn hand_over_write_end(stream: Stream, pipe: Pipe) {
   handover.send(stream, pipe.write_end)
   _ = board.wait_until(watchdog.time_to_answer, () => {
-    Board.launch() is :started or Board.phase() is not :running
+    Board.news().launch is :started or Board.orders().phase is not :running
   })
 
   Net.close(pipe.write_end)
 }
 
-fn run_goes_on() -> Bool { tasks.yield_now() and Board.phase() is not :over }
+fn run_goes_on() -> Bool { tasks.yield_now() and Board.orders().phase is not :over }
 
 // Nothing announces that a pipe has been emptied, so this looks again soon after a write, and less
 // often as time passes. `tasks.sleep` would round that up to a millisecond.
@@ -256,5 +256,5 @@ fn wait_for_bytes(pipe: Pipe) {
 
 // A command that's being stopped mustn't first see its input end, or its reader leave.
 fn keep_until_over(_pipe: Pipe) {
-  _ = as_cleanup(() => board.wait_until(test: () => Board.phase() is :over))
+  _ = as_cleanup(() => board.wait_until(test: () => Board.orders().phase is :over))
 }
