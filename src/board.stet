@@ -1,4 +1,5 @@
 // What the threads of a run tell each other. The watcher gives orders, and the others post news.
+// process.stet says in which order.
 import tasks
 import ./subject { CannotTest }
 import ./verdict { Ending }
@@ -6,8 +7,13 @@ import ./verdict { Ending }
 // The threads that the watcher starts for each run.
 pub type Thread = feeder | output_reader | error_reader | holder
 
-// Once a run is `over`, its processes are gone.
-pub type Phase = running | stopping | over
+// The pipes outlast the command. One that's being stopped mustn't first see its input end or its
+// reader leave, since it might act on that.
+pub table Phase | needs_command: Bool | needs_pipes: Bool {
+  running       | true                | true
+  stopping      | false               | true
+  over          | false               | false
+}
 
 // How far the holder has got with starting the command.
 pub type Launch = preparing | starting | started
@@ -82,6 +88,10 @@ const changed = tasks.Notify.new()
 pub fn wait_until(longest: Duration = forever, test: nonblocking fn() -> Bool) -> Bool {
   changed.wait_until(longest, test)
 }
+
+// These are also false once the tester has been interrupted.
+pub fn needs_command() -> Bool { tasks.yield_now() and Board.orders().phase.needs_command }
+pub fn needs_pipes() -> Bool { tasks.yield_now() and Board.orders().phase.needs_pipes }
 
 // Call this after changing anything else that a `wait_until` tests.
 pub fn wake_all() { changed.wake_all() }

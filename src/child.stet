@@ -1,5 +1,5 @@
-// Starts the command and holds it, on a thread of its own. A start ends with closing the tester's
-// copies of the pipes, which the command may have locked by then.
+// The holder starts the command and waits for it. It's a thread of its own because a start ends
+// with closing the tester's copies of the pipes, which the command may have locked by then.
 import exec
 import system
 import tasks
@@ -25,7 +25,7 @@ pub fn run(program: Program) {
   }
 
   _ = board.wait_until(test: () => handover.has_all_pipes() or Board.orders().phase is not :running)
-  if not is_wanted() { return }
+  if not board.needs_command() { return }
   options = exec.Start {
     input: :conn(handover.receive(:input)),
     output: :conn(handover.receive(:output)),
@@ -42,7 +42,7 @@ pub fn run(program: Program) {
   }
 
   Board.post_launch(:started)
-  while is_wanted() {
+  while board.needs_command() {
     match tasks.limit_waits(2ms, () => exec.wait_for_end(child)) {
       :exited(code) => return Board.post_exit(:exited(code))
       :killed(signal) => return Board.post_exit(:killed(signal))
@@ -51,5 +51,3 @@ pub fn run(program: Program) {
     }
   }
 }
-
-fn is_wanted() -> Bool { tasks.yield_now() and Board.orders().phase is :running }

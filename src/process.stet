@@ -1,5 +1,21 @@
-// Runs the real command. Other threads start it and serve its streams, so the one that watches it
-// is never held up by a pipe.
+// Runs the real command. Linux may hold up any call on one of its pipes, so a run has five threads:
+// - The watcher, in this file, keeps the time limit, and never touches a pipe.
+// - The holder (child.stet) starts the command, and waits for it to exit.
+// - The feeder, the output reader and the error reader (streams.stet) each serve one stream.
+//
+// They pass orders and news by board.stet, and pipes by handover.stet. A run goes in this order:
+// 1. The watcher clears the board, and starts the other four (`run_once`).
+// 2. Each stream's thread makes its pipe, and sends the command's end of it to the holder. The
+//    feeder and the output reader first do the steps that are due at once.
+// 3. The holder starts the command, and the watcher starts its clock. The readers then close their
+//    copies of the command's ends, so that those streams can end.
+// 4. The streams are served until the command has exited and its output has ended, or it has hung
+//    or printed too much (`wait_for_ending`).
+// 5. The watcher gives the error reader a deadline, and waits for what it has read (`watch`).
+// 6. The phase becomes `stopping` (`end_run`). The holder drops the command, which kills it, and
+//    the watcher kills what it left behind. That frees any thread that's held up by a pipe.
+// 7. The phase becomes `over`. The streams' threads close their pipes and sign off, and the watcher
+//    takes the output.
 import exec
 import net
 import tasks

@@ -90,8 +90,8 @@ pub fn OutputReader.wants_input(self, now: MonotonicTime) -> Bool {
   @state is :reading and now >= @busy_until
 }
 
-// Stalls, hangs up or reads. It reads at most one pipeful, so that a flood can't starve the other
-// streams.
+// Stalls, hangs up or reads. It reads at most one pipeful, so that even in a flood its thread soon
+// posts news, and checks the limit on output.
 pub fn OutputReader.advance(edit self, now: MonotonicTime, command_has_exited: Bool) {
   // Filler is counted off and thrown away, and no byte of the command's goes with it. All that's
   // read after it is added to the record, and nothing else is.
@@ -188,7 +188,7 @@ pub type ErrorReader {
 pub fn ErrorReader.open() -> ErrorReader { ErrorReader { pipe: pipes.open() } }
 
 // Reads all that was in the pipe, since the run may be over. It stops after the most that a pipe
-// can hold, so that a flood can't starve the other streams.
+// can hold, so that even in a flood its thread gets to look at its deadline.
 pub fn ErrorReader.advance(edit self) {
   var bytes_left = pipes.max_capacity
   while @is_reading and bytes_left > 0 {

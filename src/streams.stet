@@ -1,4 +1,5 @@
 // Serves each of the command's streams on a thread of its own, and starts a run's threads.
+// process.stet has the order of a run.
 //
 // Linux locks a pipe while a process waits in `splice`. Until that returns, any read, write or
 // close of the pipe waits too, even a nonblocking one. So a stream may be held up for as long as
@@ -104,12 +105,12 @@ fn feed(sample: [u8], steps: [Step]) {
   // What's due at once is done before the command starts, so that the two can't race.
   Board.post_input(tend_input(edit feeder, sample))
   handover.send(:input, feeder.pipe.read_end)
-  while not feeder.is_closed and run_goes_on() {
+  while not feeder.is_closed and board.needs_pipes() {
     wait_for_read(feeder.pipe, Clock.monotonic() - feeder.busy_until)
     Board.post_input(tend_input(edit feeder, sample))
   }
 
-  keep_until_over(feeder.pipe)
+  wait_to_close()
 }
 
 fn tend_input(edit feeder: Feeder, sample: [u8]) -> InputNews {
@@ -154,7 +155,7 @@ fn read_output(steps: [Step], answer: [u8], max_bytes: Size) -> Received {
   var reader = OutputReader.open(steps), progress = Progress { at: Clock.monotonic() }
   Board.post_output(tend_output(edit reader, edit progress, answer))
   hand_over_write_end(:output, reader.pipe)
-  while not reader.is_finished() and reader.received.size <= max_bytes and run_goes_on() {
+  while not reader.is_finished() and reader.received.size <= max_bytes and board.needs_pipes() {
     Board.post_output(tend_output(edit reader, edit progress, answer))
     if reader.wants_input(Clock.monotonic()) {
       wait_for_bytes(reader.pipe)
@@ -163,7 +164,7 @@ fn read_output(steps: [Step], answer: [u8], max_bytes: Size) -> Received {
     }
   }
 
-  keep_until_over(reader.pipe)
+  wait_to_close()
   Received { reader_left: reader.has_left(), output: reader.received }
 }
 
@@ -202,7 +203,7 @@ fn read_errors() {
   // The harm: it stops while a complaint could still count.
   claim before Board.post_error_tail(_) {
     (last ErrorReader.advance(reader) returned _ and not reader.is_reading)
-      or last run_goes_on returned false
+      or last board.needs_pipes returned false
       or any Board.orders() returned orders {
         orders.complaint_deadline is some(end) and any Clock.monotonic() returned now { now >= end }
       }
@@ -213,12 +214,12 @@ fn read_errors() {
   loop {
     is_last_look = Board.orders().complaint_deadline is some(end) and Clock.monotonic() >= end
     reader.advance()
-    if is_last_look or not reader.is_reading or not run_goes_on() { break }
+    if is_last_look or not reader.is_reading or not board.needs_pipes() { break }
     wait_for_bytes(reader.pipe)
   }
 
   Board.post_error_tail(copy reader.tail())
-  keep_until_over(reader.pipe)
+  wait_to_close()
 }
 
 // The pipe doesn't end while the tester has its writing end. Only the last copy's close takes the
@@ -231,8 +232,6 @@ fn hand_over_write_end(stream: Stream, pipe: Pipe) {
 
   Net.close(pipe.write_end)
 }
-
-fn run_goes_on() -> Bool { tasks.yield_now() and Board.orders().phase is not :over }
 
 // Nothing announces that a pipe has been emptied, so this looks again soon after a write, and less
 // often as time passes. `tasks.sleep` would round that up to a millisecond.
@@ -254,7 +253,8 @@ fn wait_for_bytes(pipe: Pipe) {
   }
 }
 
-// A command that's being stopped mustn't first see its input end, or its reader leave.
-fn keep_until_over(_pipe: Pipe) {
-  _ = as_cleanup(() => board.wait_until(test: () => Board.orders().phase is :over))
+// A stream's pipe closes when its function returns, so each waits here first (see `board.Phase`).
+// Unlike its loop, this wait goes on after an interruption, while the command is being killed.
+fn wait_to_close() {
+  _ = as_cleanup(() => board.wait_until(test: () => not Board.orders().phase.needs_pipes))
 }
