@@ -8,64 +8,19 @@ import tasks
 import ./bench { Bench }
 import ./calm { Baseline, Complaint, NoAnswer, RunCount, Unstable }
 import ./child { Program }
+import ./command_line { Options }
 import ./plan { Trial }
 import ./process { Process }
 import ./report
 import ./saved
 import ./schedule { Step }
 import ./search { Finding }
-import ./shell
 import ./shrink_sample
 import ./streams
 import ./subject { CannotTest, Limits, Subject }
 
 // The limits have to allow any file (see package.stet), but only the case is ever written.
-claim never uses files except [files.read, exec.start, Options.save_case]
-
-const calm_timeout = 30s
-const usual_max_output = 256
-
-// Feeds a filter in awkward fragments, stalls its output and hangs up early.
-data Options {
-  input: cli.FileOrDash?,      // the sample input, which is needed unless a replayed case holds it
-  expected: cli.File?,         // the exact bytes that the command should print for the sample
-  save: cli.File?,             // where to save a case that fails
-  replay: cli.File?,           // try only this saved case
-  runs: RunCount = 3,          // how many calm runs to record, and how many replays of a failure
-  pause: Pause = 200ms,        // how long to pause
-  mixtures: MixtureCount = 8,  // how many random schedules to try after the planned ones
-  seed: u64 = 1,               // picks among the possible schedules
-  shrink_tries: Size = 300,    // how many smaller schedules to try at most, and as many samples
-  shrink_sample: Bool,         // drop lines from a failing sample too, and save it in the case
-  // how long the command may take to read a fragment, print more of the calm answer or finish. A
-  // limit that you give never grows. By default it's 30s in a calm run. In an awkward one it starts
-  // at 2s more than ten of the slowest calm run, and grows by that run's length for each cut or
-  // pause that the command has read up to, by 30s at most
-  timeout: Timeout?,
-  max_output: Mebibytes = usual_max_output,  // how much a calm run may print, in MiB
-  command: cli.Setting,                      // the filter to test
-  arguments: cli.Rest,                       // its arguments
-}
-  where input is not none or replay is not none, "--input is needed",
-    save is none or replay is none or shrink_sample,
-    "--save and --replay can't be used together without --shrink-sample"
-
-Options is cli.Cli {
-  input as "-i --input FILE"
-  expected as "--expect FILE"
-  save as "--save FILE"
-  replay as "--replay FILE"
-  pause as "--pause DURATION"
-  timeout as "--timeout DURATION"
-  max_output as "--max-output MIB"
-  command as "COMMAND"
-  arguments as "ARGUMENT"
-}
-
-type Pause = Duration where 1ms <= it <= 1h, "has to be from 1ms to 1h"
-type Timeout = Duration where it >= 1ms, "has to be at least 1ms"
-type MixtureCount = Int where 0 <= it <= 10_000  // They're all planned, in memory, at the start.
-type Mebibytes = Int where 1 <= it <= 1 << 24
+claim never uses files except [files.read, exec.start, save_case]
 
 table Status  | code: u8 {
   passed      | 0
@@ -87,7 +42,7 @@ fn test_command(options: Options) -> Status {
   // There's a search unless the calm output isn't the expected one, and then nothing is saved.
   claim if succeeds {
     (search.run.calls.size == 1 and search.run returned _)
-      or any Options.read_expected returned some(expected) {
+      or any read_expected returned some(expected) {
         any calm.record returned baseline { baseline.answer.output != expected }
       }
   }
@@ -119,21 +74,21 @@ fn test_command(options: Options) -> Status {
   claim before search.run(rig, _, _) { Bench.new returned rig }
 
   // The expected output is read once, before any run, and the search is judged by just those bytes.
-  claim Options.read_expected.calls.size <= 1
-  claim before subject.run(_, _) { Options.read_expected returned _ }
+  claim read_expected.calls.size <= 1
+  claim before subject.run(_, _) { read_expected returned _ }
   claim before search.run(rig, _, _) {
-    options.expected is none or Options.read_expected returned some(rig.baseline.answer.output)
+    options.expected is none or read_expected returned some(rig.baseline.answer.output)
   }
 
   // The harm: a command passes, although one of its runs printed something else.
   claim if succeeds and result == :passed and options.expected is not none {
-    any Options.read_expected returned some(expected) {
+    any read_expected returned some(expected) {
       every subject.run(_, _) returned run { run.shows(expected) }
     }
   }
 
   // A --save that would replace one of the command's files is refused before any run.
-  claim before subject.run(_, _) { Options.spare_command returned _ }
+  claim before subject.run(_, _) { spare_command returned _ }
 
   // A calm run has the user's time limit, or else 30 s.
   claim before calm.record(_, _, limits) {
@@ -142,7 +97,8 @@ fn test_command(options: Options) -> Status {
 
   // What's saved is the case that was found, or the small one that was made from it.
   claim before search.with_small_sample(rig, first, _) { search.run(rig) returned some(first) }
-  claim before Options.save_case(_, case) {
+  claim before save_case(_, shown) {
+    case = shown.case
     if options.shrink_sample {
       any search.with_small_sample returned small {
         case.steps == small.finding.failure.steps and case.holds(small.baseline.sample)
@@ -154,22 +110,25 @@ fn test_command(options: Options) -> Status {
   }
 
   // A replay is only held to the expected output if that's the calm output of its case.
-  claim before Options.save_case(_, _, has_same_output) {
-    options.expected is none
-      or any Options.read_expected returned some(expected) {
-        has_same_output == every search.with_small_sample returned small {
+  claim before save_case(_, shown) {
+    if options.expected is none {
+      shown.expected is none
+    } else {
+      any read_expected returned some(expected) {
+        (shown.expected is not none) == every search.with_small_sample returned small {
           small.baseline.answer.output == expected
         }
       }
+    }
   }
 
-  (sample, saved_steps) = options.read_inputs()
-  if options.would_overwrite(sample) {
+  (sample, saved_steps) = read_inputs(options)
+  if would_overwrite(options, sample) {
     fail CannotTest { reason: "--save would overwrite the sample" }
   }
 
-  expected_output = options.read_expected()
-  options.spare_command()
+  expected_output = read_expected(options)
+  spare_command(options)
 
   with Subject = Process.new() {
     rig = Bench.new(
@@ -192,7 +151,7 @@ fn test_command(options: Options) -> Status {
     (trials, shrink_tries) = if saved_steps is some(steps) {
       (List.filled(options.runs, Trial { name: "the saved case", steps }), 0)
     } else {
-      (options.planned_trials(rig.baseline), options.shrink_tries)
+      (planned_trials(options, rig.baseline), options.shrink_tries)
     }
 
     effort = search.Effort {
@@ -206,34 +165,46 @@ fn test_command(options: Options) -> Status {
       return :passed
     }
 
-    (case, has_same_output) = options.show_case(rig, finding)
-    options.save_case(case, has_same_output)
+    save_case(options, show_case(options, rig, finding))
     :failed
   }
 }
 
-// Reports a failure, after shrinking its sample if that's asked for. Returns the case that's shown,
-// and whether its calm output is still that of the whole sample.
-fn Options.show_case(self, rig: Bench, finding: Finding) -> (saved.Case, Bool) {
-  if not @shrink_sample {
+// A case, with the --expect file that its replay should be held to.
+data ShownCase { case: saved.Case, expected: cli.File? }
+
+// Reports a failure, after shrinking its sample if that's asked for.
+fn show_case(options: Options, rig: Bench, finding: Finding) -> ShownCase {
+  if not options.shrink_sample {
     print(report.failed(finding, rig.baseline))
-    return (saved.Case.new(rig.baseline.sample, finding.failure.steps), true)
+    case = saved.Case.new(rig.baseline.sample, finding.failure.steps)
+    return ShownCase { case, expected: options.expected }
   }
 
-  settings = shrink_sample.Settings { runs: @runs, timeout: @timeout, max_tries: @shrink_tries }
+  settings = shrink_sample.Settings {
+    runs: options.runs,
+    timeout: options.timeout,
+    max_tries: options.shrink_tries,
+  }
+
   small = search.with_small_sample(rig, finding, settings)
   print(report.failed_small(small, rig.baseline.sample))
-  case = saved.Case.with_sample(small.baseline.sample, small.finding.failure.steps)
-  (case, small.baseline.answer.output == rig.baseline.answer.output)
+
+  // The file is for the whole sample. If a smaller one has another output, no fix could match it.
+  file_applies = small.baseline.answer.output == rig.baseline.answer.output
+  ShownCase {
+    case: saved.Case.with_sample(small.baseline.sample, small.finding.failure.steps),
+    expected: if file_applies { options.expected } else { none },
+  }
 }
 
 // Returns the sample, and the steps of the case to replay if there is one.
-fn Options.read_inputs(self) -> (List<u8>, List<Step>?) {
+fn read_inputs(options: Options) -> (List<u8>, List<Step>?) {
   var given: List<u8>? = none
-  if @input is some(input) { given = io.reader_or_stdin(input.path()).read_all() }
-  file = @replay else return (given else panic("a search has an --input"), none)
+  if options.input is some(input) { given = io.reader_or_stdin(input.path()).read_all() }
+  file = options.replay else return (given else panic("a search has an --input"), none)
   contents = io.read(file.path())
-  if @would_overwrite_file(file.path(), contents) {
+  if would_overwrite_file(options, file.path(), contents) {
     fail CannotTest { reason: "--save would overwrite the case that's replayed" }
   }
 
@@ -241,15 +212,15 @@ fn Options.read_inputs(self) -> (List<u8>, List<Step>?) {
   (sample, steps)
 }
 
-fn Options.read_expected(self) -> List<u8>? {
-  claim if succeeds { (result is none) == (@expected is none) }
-  claim if succeeds and result is some(bytes) and @expected is some(named) {
+fn read_expected(options: Options) -> List<u8>? {
+  claim if succeeds { (result is none) == (options.expected is none) }
+  claim if succeeds and result is some(bytes) and options.expected is some(named) {
     any io.read(from, _) returned held { from == named.path() and held == bytes }
   }
 
-  file = try @expected
+  file = try options.expected
   contents = io.read(file.path())
-  if @would_overwrite_file(file.path(), contents) {
+  if would_overwrite_file(options, file.path(), contents) {
     fail CannotTest { reason: "--save would overwrite the expected output" }
   }
 
@@ -258,16 +229,16 @@ fn Options.read_expected(self) -> List<u8>? {
 
 // A sample that came through a pipe has no name, so its file is also known by what it holds. An
 // empty file says nothing, and may well be a new one from mktemp.
-fn Options.would_overwrite(self, sample: [u8]) -> Bool {
-  file = @save else return false
-  if @input?.path() is some(input) and io.is_same_file(file.path(), input) { return true }
+fn would_overwrite(options: Options, sample: [u8]) -> Bool {
+  file = options.save else return false
+  if options.input?.path() is some(input) and io.is_same_file(file.path(), input) { return true }
   file_holds(file.path(), sample)
 }
 
 // A case or an expected output is only known by what it holds if it came through a pipe, so a copy
 // of one can be replaced.
-fn Options.would_overwrite_file(self, source: Path, contents: [u8]) -> Bool {
-  file = @save else return false
+fn would_overwrite_file(options: Options, source: Path, contents: [u8]) -> Bool {
+  file = options.save else return false
   if io.stat(source)?.kind == :file {
     io.is_same_file(file.path(), source)
   } else {
@@ -276,14 +247,14 @@ fn Options.would_overwrite_file(self, source: Path, contents: [u8]) -> Bool {
 }
 
 // Fails if --save names the command's program, or a regular file that's one of its arguments.
-fn Options.spare_command(self) {
-  file = @save else return
-  program = @command.setting()
+fn spare_command(options: Options) {
+  file = options.save else return
+  program = options.command.setting()
   if is_same_regular_file(file.path(), exec.which(program) else "{program}") {
     fail CannotTest { reason: "--save would overwrite the command" }
   }
 
-  if @arguments.settings().any(argument => is_same_regular_file(file.path(), "{argument}")) {
+  if options.arguments.settings().any(argument => is_same_regular_file(file.path(), "{argument}")) {
     fail CannotTest {
       reason: "--save would overwrite a file that's one of the command's arguments",
     }
@@ -301,58 +272,45 @@ fn file_holds(path: Path, bytes: [u8]) -> Bool {
   found.kind is :file and 0 < found.size == bytes.size and io.read(path) == bytes
 }
 
-fn Options.calm_limits(self) -> Limits {
-  Limits { time: @timeout else calm_timeout, output_bytes: @max_output << 20 }
-}
-
-fn Options.planned_trials(self, baseline: Baseline) -> List<Trial> {
+fn planned_trials(options: Options, baseline: Baseline) -> List<Trial> {
   // A late start and a full pipe have to outlast a slow starter.
-  claim before plan.trials(_, _, given) { given.long_pause == (@pause + baseline.slowest * 2).ms() }
+  claim before plan.trials(_, _, given) {
+    given.long_pause == (options.pause + baseline.slowest * 2).ms()
+  }
 
   settings = plan.Settings {
-    pause: @pause.ms(),
-    long_pause: (@pause + baseline.slowest * 2).ms(),
-    mixtures: @mixtures,
-    seed: @seed,
+    pause: options.pause.ms(),
+    long_pause: (options.pause + baseline.slowest * 2).ms(),
+    mixtures: options.mixtures,
+    seed: options.seed,
   }
 
   plan.trials(baseline.sample, baseline.answer.output.size, settings)
 }
 
-fn Options.save_case(self, case: saved.Case, has_same_output: Bool) {
-  claim before saved.Case.encode(encoded) { encoded == case }
-  claim before io.save_or_print(to, _) { @save is some(named) and to == named.path() }
-  claim before io.save_or_print(_, _) { Options.spare_command returned _ }
-  claim if succeeds and @save is not none { saved.Case.encode called and io.save_or_print called }
+fn save_case(options: Options, shown: ShownCase) {
+  claim before saved.Case.encode(encoded) { encoded == shown.case }
+  claim before Options.replay_line(_, _, expected) {
+    (expected is none) == (shown.expected is none)
+  }
 
-  file = @save else {
-    if @replay is none or @shrink_sample { Console.print("To keep this case, add --save FILE.") }
+  claim before io.save_or_print(to, _) { options.save is some(named) and to == named.path() }
+  claim before io.save_or_print(_, _) { spare_command returned _ }
+  claim if succeeds and options.save is not none {
+    saved.Case.encode called and io.save_or_print called
+  }
+
+  file = options.save else {
+    if options.replay is none or options.shrink_sample {
+      Console.print("To keep this case, add --save FILE.")
+    }
+
     return
   }
 
-  @spare_command()  // The command may have made such a file since the start.
-  io.save_or_print(file.path(), add => add("{case.encode()}\n"))
-  Console.print("Saved. To replay it:\n  {@replay_line(file, has_same_output)}")
-}
-
-fn Options.replay_line(self, case_file: cli.File, has_same_output: Bool) -> Text {
-  var line = "pipetest"
-  if not @shrink_sample and @input is some(input) {
-    line.add(" --input={shell.quote(input.text())}")
-  }
-
-  line.add(" --replay={shell.quote(case_file.text())}")
-
-  // The file is for the whole sample. If a smaller one has another output, no fix could match it.
-  if has_same_output and @expected is some(file) {
-    line.add(" --expect={shell.quote(file.text())}")
-  }
-
-  if @timeout is some(limit) { line.add(" --timeout={limit}") }
-  if @max_output != usual_max_output { line.add(" --max-output={@max_output}") }
-  line.add(" -- {shell.quote(@command.text())}")
-  for argument in @arguments.texts() { line.add(" {shell.quote(argument)}") }
-  line
+  spare_command(options)  // The command may have made such a file since the start.
+  io.save_or_print(file.path(), add => add("{shown.case.encode()}\n"))
+  Console.print("Saved. To replay it:\n  {options.replay_line(file, shown.expected)}")
 }
 
 fn exit_code_of_test(options: Options) -> u8 {
