@@ -77,6 +77,22 @@ test "the expected output is never overwritten, even if it's empty" with scenari
   })
 }
 
+test "the case, the sample and the expected output are checked in that order" with scenarios {
+  with_tool(() => {
+    write_file("bad", "not a case")
+    write_file("want", "dog\n")
+    (mistakes, reported) = each(
+      ("--replay bad --shrink-sample --save bad cat", "overwrite the case"),
+      ("--replay bad --shrink-sample --save in cat", "the case isn't valid"),
+      ("--expect missing --save in cat", "overwrite the sample"),
+      ("--expect missing --save want cat want", "no such file"),
+      ("--expect want --save want cat want", "overwrite the expected output"),
+    )
+
+    expect run_command("-i in {mistakes}").stderr.contains(reported)
+  })
+}
+
 test "a calm run has 30 s by default" with scenarios {
   with_tool(() => {
     Exec.register("filter", Script { steps: [:read_to_end, :sleep(30.1s)] })
