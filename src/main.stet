@@ -9,13 +9,14 @@ import ./bench { Bench }
 import ./calm { Baseline, Complaint, NoAnswer, RunCount, Unstable }
 import ./child { Program }
 import ./command_line { Options }
+import ./inputs { Inputs }
 import ./plan { Trial }
 import ./process { Process }
 import ./report
 import ./saved
-import ./schedule { Step }
 import ./search { Finding }
 import ./shrink_sample
+import ./spared
 import ./streams
 import ./subject { CannotTest, Limits, Subject }
 
@@ -42,7 +43,7 @@ fn test_command(options: Options) -> Status {
   // There's a search unless the calm output isn't the expected one, and then nothing is saved.
   claim if succeeds {
     (search.run.calls.size == 1 and search.run returned _)
-      or any read_expected returned some(expected) {
+      or any inputs.read_expected returned some(expected) {
         any calm.record returned baseline { baseline.answer.output != expected }
       }
   }
@@ -74,21 +75,21 @@ fn test_command(options: Options) -> Status {
   claim before search.run(rig, _, _) { Bench.new returned rig }
 
   // The expected output is read once, before any run, and the search is judged by just those bytes.
-  claim read_expected.calls.size <= 1
-  claim before subject.run(_, _) { read_expected returned _ }
+  claim inputs.read_expected.calls.size <= 1
+  claim before subject.run(_, _) { inputs.read_expected returned _ }
   claim before search.run(rig, _, _) {
-    options.expected is none or read_expected returned some(rig.baseline.answer.output)
+    options.expected is none or inputs.read_expected returned some(rig.baseline.answer.output)
   }
 
   // The harm: a command passes, although one of its runs printed something else.
   claim if succeeds and result == :passed and options.expected is not none {
-    any read_expected returned some(expected) {
+    any inputs.read_expected returned some(expected) {
       every subject.run(_, _) returned run { run.shows(expected) }
     }
   }
 
   // A --save that would replace one of the command's files is refused before any run.
-  claim before subject.run(_, _) { spare_command returned _ }
+  claim before subject.run(_, _) { has_spared_command() }
 
   // A calm run has the user's time limit, or else 30 s.
   claim before calm.record(_, _, limits) {
@@ -114,7 +115,7 @@ fn test_command(options: Options) -> Status {
     if options.expected is none {
       shown.expected is none
     } else {
-      any read_expected returned some(expected) {
+      any inputs.read_expected returned some(expected) {
         (shown.expected is not none) == every search.with_small_sample returned small {
           small.baseline.answer.output == expected
         }
@@ -122,14 +123,7 @@ fn test_command(options: Options) -> Status {
     }
   }
 
-  (sample, saved_steps) = read_inputs(options)
-  if would_overwrite(options, sample) {
-    fail CannotTest { reason: "--save would overwrite the sample" }
-  }
-
-  expected_output = read_expected(options)
-  spare_command(options)
-
+  Inputs { sample, saved_steps, expected_output } = take inputs.load(options)
   with Subject = Process.new() {
     rig = Bench.new(
       calm.record(Frozen.of(sample), options.runs, options.calm_limits()),
@@ -198,78 +192,8 @@ fn show_case(options: Options, rig: Bench, finding: Finding) -> ShownCase {
   }
 }
 
-// Returns the sample, and the steps of the case to replay if there is one.
-fn read_inputs(options: Options) -> (List<u8>, List<Step>?) {
-  var given: List<u8>? = none
-  if options.input is some(input) { given = io.reader_or_stdin(input.path()).read_all() }
-  file = options.replay else return (given else panic("a search has an --input"), none)
-  contents = io.read(file.path())
-  if would_overwrite_file(options, file.path(), contents) {
-    fail CannotTest { reason: "--save would overwrite the case that's replayed" }
-  }
-
-  saved.Replay { sample, steps } = saved.load(contents, given)
-  (sample, steps)
-}
-
-fn read_expected(options: Options) -> List<u8>? {
-  claim if succeeds { (result is none) == (options.expected is none) }
-  claim if succeeds and result is some(bytes) and options.expected is some(named) {
-    any io.read(from, _) returned held { from == named.path() and held == bytes }
-  }
-
-  file = try options.expected
-  contents = io.read(file.path())
-  if would_overwrite_file(options, file.path(), contents) {
-    fail CannotTest { reason: "--save would overwrite the expected output" }
-  }
-
-  contents
-}
-
-// A sample that came through a pipe has no name, so its file is also known by what it holds. An
-// empty file says nothing, and may well be a new one from mktemp.
-fn would_overwrite(options: Options, sample: [u8]) -> Bool {
-  file = options.save else return false
-  if options.input?.path() is some(input) and io.is_same_file(file.path(), input) { return true }
-  file_holds(file.path(), sample)
-}
-
-// A case or an expected output is only known by what it holds if it came through a pipe, so a copy
-// of one can be replaced.
-fn would_overwrite_file(options: Options, source: Path, contents: [u8]) -> Bool {
-  file = options.save else return false
-  if io.stat(source)?.kind == :file {
-    io.is_same_file(file.path(), source)
-  } else {
-    file_holds(file.path(), contents)
-  }
-}
-
-// Fails if --save names the command's program, or a regular file that's one of its arguments.
-fn spare_command(options: Options) {
-  file = options.save else return
-  program = options.command.setting()
-  if is_same_regular_file(file.path(), exec.which(program) else "{program}") {
-    fail CannotTest { reason: "--save would overwrite the command" }
-  }
-
-  if options.arguments.settings().any(argument => is_same_regular_file(file.path(), "{argument}")) {
-    fail CannotTest {
-      reason: "--save would overwrite a file that's one of the command's arguments",
-    }
-  }
-}
-
-// Most arguments aren't paths, so a name that can't even be looked up is no error.
-fn is_same_regular_file(path: Path, name: Path) -> Bool {
-  found = io.stat(name) catch _ { return false }
-  found?.kind == :file and io.is_same_file(path, name)
-}
-
-fn file_holds(path: Path, bytes: [u8]) -> Bool {
-  found = io.stat(path) else return false
-  found.kind is :file and 0 < found.size == bytes.size and io.read(path) == bytes
+spec fn has_spared_command() -> Bool {
+  any spared.check(_, files) returned _ { files is :command_files }
 }
 
 fn planned_trials(options: Options, baseline: Baseline) -> List<Trial> {
@@ -295,7 +219,7 @@ fn save_case(options: Options, shown: ShownCase) {
   }
 
   claim before io.save_or_print(to, _) { options.save is some(named) and to == named.path() }
-  claim before io.save_or_print(_, _) { spare_command returned _ }
+  claim before io.save_or_print(_, _) { has_spared_command() }
   claim if succeeds and options.save is not none {
     saved.Case.encode called and io.save_or_print called
   }
@@ -308,7 +232,7 @@ fn save_case(options: Options, shown: ShownCase) {
     return
   }
 
-  spare_command(options)  // The command may have made such a file since the start.
+  spared.check(options, :command_files)  // The command may have made such a file since the start.
   io.save_or_print(file.path(), add => add("{shown.case.encode()}\n"))
   Console.print("Saved. To replay it:\n  {options.replay_line(file, shown.expected)}")
 }
