@@ -262,7 +262,12 @@ fn exit_code_of_test(options: Options) -> u8 {
 }
 
 fn main() -> u8 {
+  // Apart from --help, only a PASS exits with 0, and only a FAIL with 1.
   claim cli.read<Options> failed _ or test_command called
+  claim if test_command called {
+    (result == 0) == test_command returned :passed
+      and (result == 1) == test_command returned :failed
+  }
 
   options = cli.read<Options>("pipetest") catch e { return cli.report(e) }
 
