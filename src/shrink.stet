@@ -1,18 +1,13 @@
 // Makes a failing schedule smaller: first fewer steps, and then shorter waits.
 import ./bench { Bench, Failure }
 import ./schedule { Millis, Step }
+import ./shrinking { Halving, Tries }
 
 const shortest_wait = 10ms
 
 pub data Shrunk { failure: Failure, ran_out_of_tries: Bool }
 
-type Shrinker {
-  rig: read Bench,
-  smallest: Failure,
-  tries_left: Size,
-  spares_races: Bool,
-  ran_out_of_tries: Bool = false,
-}
+type Shrinker { rig: read Bench, smallest: Failure, tries: Tries, spares_races: Bool }
 
 // Any fault counts as a failure, even if it isn't the one that was first seen. With
 // `spares_races`, a case in which the reader races with the command keeps its pauses.
@@ -39,40 +34,21 @@ pub fn shrink(
   // A case with no steps would be a calm run, and couldn't be replayed.
   claim if succeeds and not (old failure).steps.is_empty() { not result.failure.steps.is_empty() }
 
-  var shrinker = Shrinker { rig, smallest: failure, tries_left: max_tries, spares_races }
+  var shrinker = Shrinker { rig, smallest: failure, tries: Tries.new(max_tries), spares_races }
   shrinker.drop_steps()
   for index in 0..shrinker.smallest.steps.size { shrinker.shorten_wait(index) }
-  Shrunk { failure: shrinker.smallest, ran_out_of_tries: shrinker.ran_out_of_tries }
+  Shrunk { failure: shrinker.smallest, ran_out_of_tries: shrinker.tries.have_run_out }
 }
 
-// Drops halves, then quarters and so on, and then single steps until none can go (delta debugging).
 fn Shrinker.drop_steps(edit self) {
   claim is_shrunk_from(@smallest.steps, old @smallest.steps)
 
-  var width = @smallest.steps.size
-  while not @ran_out_of_tries {
-    width = max(min(width, @smallest.steps.size).ceil_div(2), 1)
-    dropped_any = @drop_groups(width)
-    if width == 1 and not dropped_any { return }
-  }
-}
-
-// It works backward, so that the steps that remain are the earliest ones that will do.
-fn Shrinker.drop_groups(edit self, width: Int) -> Bool {
-  proved require width >= 1
-  claim is_shrunk_from(@smallest.steps, old @smallest.steps)
-
-  size_before = @smallest.steps.size
-  var end = size_before
-  while end > 0 and not @ran_out_of_tries {
-    start = max(end - width, 0)
+  var halving = Halving.new(@smallest.steps.size)
+  while not @tries.have_run_out and halving.next_group(@smallest.steps.size) is some((start, end)) {
     var candidate = copy @smallest.steps
     candidate.remove_range(start, end)
     if not candidate.is_empty() { _ = @adopt_if_it_fails(candidate) }
-    end = start
   }
-
-  @smallest.steps.size < size_before
 }
 
 fn Shrinker.shorten_wait(edit self, index: Size) {
@@ -124,12 +100,7 @@ fn Shrinker.adopt_if_it_fails(edit self, candidate: [Step]) -> Bool {
     return false
   }
 
-  if @tries_left == 0 {
-    @ran_out_of_tries = true
-    return false
-  }
-
-  @tries_left -= 1
+  if not @tries.spend() { return false }
   if @rig.attempt(candidate) is none { return false }
   @smallest = @rig.attempt(candidate) else return false
   true

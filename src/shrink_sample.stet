@@ -4,6 +4,7 @@ import ./calm { Complaint, NoAnswer, RunCount, Unstable }
 import ./excerpt { Excerpt }
 import ./schedule
 import ./shrink { total_wait }
+import ./shrinking { Halving, Tries }
 import ./subject { CannotTest }
 import ./verdict
 
@@ -16,7 +17,7 @@ pub data Shrunk {
   ran_out_of_tries: Bool = false,
 }
 
-type Shrinker { smallest: Shrunk, settings: Settings, tries_left: Size }
+type Shrinker { smallest: Shrunk, settings: Settings, tries: Tries }
 
 // `all` has every line of the sample that `failure` was found on. Any fault counts as a failure.
 pub fn shrink(take all: Excerpt, rig: Bench, failure: Failure, settings: Settings) -> Shrunk {
@@ -28,48 +29,29 @@ pub fn shrink(take all: Excerpt, rig: Bench, failure: Failure, settings: Setting
   var shrinker = Shrinker {
     smallest: Shrunk { kept: all, rig, failure },
     settings,
-    tries_left: settings.max_tries,
+    tries: Tries.new(settings.max_tries),
   }
 
   if not schedule.races_with_command(failure.steps) { shrinker.drop_lines() }
+  shrinker.smallest.ran_out_of_tries = shrinker.tries.have_run_out
   shrinker.smallest
 }
 
-// Drops halves, then quarters and so on, and then single lines until none can go.
 fn Shrinker.drop_lines(edit self) {
   claim @smallest.follows(old @smallest) and @settings == old @settings
   claim if fails { subject.run failed _ }
 
-  var width = @smallest.kept.lines.size
-  while not @smallest.ran_out_of_tries {
-    width = max(min(width, @smallest.kept.lines.size).ceil_div(2), 1)
-    dropped_any = @drop_groups(width)
-    if width == 1 and not dropped_any { return }
-  }
-}
-
-// It works backward, so that the lines that remain are the earliest ones that will do.
-fn Shrinker.drop_groups(edit self, width: Int) -> Bool {
-  proved require width >= 1
-  claim @smallest.follows(old @smallest) and @settings == old @settings
-  claim if fails { subject.run failed _ }
-
-  size_before = @smallest.kept.lines.size
-  var end = size_before
-  while end > 0 and not @smallest.ran_out_of_tries {
+  var halving = Halving.new(@smallest.kept.lines.size)
+  while not @tries.have_run_out
+      and halving.next_group(@smallest.kept.lines.size) is some((start, end)) {
     invariant @smallest.follows(old @smallest) and @settings == old @settings
 
-    start = max(end - width, 0)
     var candidate = copy @smallest.kept
     candidate.drop_lines(start, end)
     if not candidate.lines.is_empty() and not candidate.steps.is_empty() {
       @adopt_if_it_fails(candidate)
     }
-
-    end = start
   }
-
-  @smallest.kept.lines.size < size_before
 }
 
 // As with a smaller schedule, a candidate has to fail twice in a row.
@@ -89,12 +71,7 @@ fn Shrinker.adopt_if_it_fails(edit self, take candidate: Excerpt) {
       }
   }
 
-  if @tries_left == 0 {
-    @smallest.ran_out_of_tries = true
-    return
-  }
-
-  @tries_left -= 1
+  if not @tries.spend() { return }
   rig = bench_for(candidate.bytes(), @smallest.rig, @settings) else return
   if rig.attempt(candidate.steps) is none { return }
   failure = rig.attempt(candidate.steps) else return
