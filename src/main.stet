@@ -151,7 +151,7 @@ fn test_command(options: Options) -> Status {
     effort = search.Effort {
       replays: options.runs,
       shrink_tries,
-      spares_races: options.shrink_sample,
+      scope: if options.shrink_sample { :steps_and_lines } else { :steps },
     }
 
     finding = search.run(rig, trials, effort) else {

@@ -95,7 +95,3 @@ pub fn hang_up_at(steps: [Step]) -> Size? {
 
   steps.filter_map(step => if step is :hang_up(at) { at } else { none }).min()
 }
-
-// Whether the reader leaves in the middle of the output. A fault then only shows if the command
-// still has something to write, so with fewer lines or pauses it may be a matter of chance.
-pub fn races_with_command(steps: [Step]) -> Bool { hang_up_at(steps) is some(at) and at > 0 }

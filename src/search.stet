@@ -5,13 +5,14 @@ import ./excerpt { Excerpt, Line }
 import ./plan { Trial }
 import ./shrink
 import ./shrink_sample
+import ./shrinking { Scope }
 import ./subject
 import ./verdict
 
 // How many more calm runs have to agree before a failure that comes and goes is reported.
 const calm_runs_if_intermittent = 20
 
-pub data Effort { replays: RunCount, shrink_tries: Size, spares_races: Bool = false }
+pub data Effort { replays: RunCount, shrink_tries: Size, scope: Scope = :steps }
 
 pub data Finding {
   failure: Failure,
@@ -111,7 +112,7 @@ fn investigate(rig: Bench, trial: Trial, failure: Failure, effort: Effort) -> Fi
   // Shrinking can't learn anything from a schedule that doesn't fail again.
   if not finding.has_recurred or effort.shrink_tries == 0 { return finding }
   Console.print("Shrinking...")
-  shrunk = shrink.shrink(rig, failure, effort.shrink_tries, effort.spares_races)
+  shrunk = shrink.shrink(rig, failure, effort.shrink_tries, effort.scope)
   finding.ran_out_of_tries = shrunk.ran_out_of_tries
   if shrunk.failure.steps != failure.steps {
     finding.failure = shrunk.failure

@@ -120,16 +120,13 @@ test "samples have their own tries, and the hint is for either kind" with Subjec
   expect small.lines.size == lines / 4 and small.finding.ran_out_of_tries == ran_out
 }
 
-test "a hang-up keeps the pause that lets it win its race, if races are spared" {
-  spares_races = each(true, false)
+test "a hang-up keeps the pause that lets it win its race, if lines may go too" {
+  scope: Scope = each(:steps_and_lines, :steps)
   trial = Trial { name: "a race", steps: [:cut(1), :pause(2, 200), :hang_up(1)] }
   with Subject = Racing { lag: 0 } {
-    finding = run(bench_of("a\nb\n"), [trial], Effort {
-      replays: 2,
-      shrink_tries: 100,
-      spares_races,
-    }) else panic("the trial fails")
+    finding = run(bench_of("a\nb\n"), [trial], Effort { replays: 2, shrink_tries: 100, scope })
+      else panic("the trial fails")
 
-    expect finding.failure.steps == trial.steps[if spares_races { 1 } else { 2 }..]
+    expect finding.failure.steps == trial.steps[if scope is :steps_and_lines { 1 } else { 2 }..]
   }
 }

@@ -1,22 +1,16 @@
 // Makes a failing schedule smaller: first fewer steps, and then shorter waits.
 import ./bench { Bench, Failure }
 import ./schedule { Millis, Step }
-import ./shrinking { Halving, Tries }
+import ./shrinking { Halving, Scope, Tries }
 
 const shortest_wait = 10ms
 
 pub data Shrunk { failure: Failure, ran_out_of_tries: Bool }
 
-type Shrinker { rig: read Bench, smallest: Failure, tries: Tries, spares_races: Bool }
+type Shrinker { rig: read Bench, smallest: Failure, tries: Tries, scope: Scope }
 
-// Any fault counts as a failure, even if it isn't the one that was first seen. With
-// `spares_races`, a case in which the reader races with the command keeps its pauses.
-pub fn shrink(
-  rig: Bench,
-  take failure: Failure,
-  max_tries: Size,
-  spares_races: Bool = false,
-) -> Shrunk {
+// Any fault counts as a failure, even if it isn't the one that was first seen.
+pub fn shrink(rig: Bench, take failure: Failure, max_tries: Size, scope: Scope) -> Shrunk {
   claim if succeeds { result.failure.steps.size <= (old failure).steps.size }
   claim if succeeds { is_no_larger(result.failure.steps, (old failure).steps) }
 
@@ -34,7 +28,7 @@ pub fn shrink(
   // A case with no steps would be a calm run, and couldn't be replayed.
   claim if succeeds and not (old failure).steps.is_empty() { not result.failure.steps.is_empty() }
 
-  var shrinker = Shrinker { rig, smallest: failure, tries: Tries.new(max_tries), spares_races }
+  var shrinker = Shrinker { rig, smallest: failure, tries: Tries.new(max_tries), scope }
   shrinker.drop_steps()
   for index in 0..shrinker.smallest.steps.size { shrinker.shorten_wait(index) }
   Shrunk { failure: shrinker.smallest, ran_out_of_tries: shrinker.tries.have_run_out }
@@ -94,8 +88,7 @@ fn Shrinker.adopt_if_it_fails(edit self, candidate: [Step]) -> Bool {
       }
   }
 
-  if @spares_races
-      and schedule.races_with_command(candidate)
+  if shrinking.keeps_lines_and_pauses(@scope, candidate)
       and pauses(candidate) != pauses(@smallest.steps) {
     return false
   }

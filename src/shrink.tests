@@ -6,7 +6,7 @@ import ./verdict { Run }
 fn shrunk(steps: [Step], needed: List<Step>, max_tries: Size = 10_000) -> Shrunk {
   rig = bench_for("right")
   with Subject = Fragile { needed } {
-    shrink(rig, rig.attempt(steps) else panic("the whole schedule fails"), max_tries)
+    shrink(rig, rig.attempt(steps) else panic("the whole schedule fails"), max_tries, :steps)
   }
 }
 
@@ -46,7 +46,7 @@ test "a wait isn't shrunk below the length of a calm run" {
 
   with Subject = Fragile { needed: [:clog(0, 1)] } {
     failure = rig.attempt([:clog(0, 3200)]) else panic("the schedule fails")
-    expect shrink(rig, failure, 100).failure.steps == [:clog(0, 400)]
+    expect shrink(rig, failure, 100, :steps).failure.steps == [:clog(0, 400)]
   }
 }
 
@@ -54,6 +54,6 @@ test "a smaller schedule that only fails once isn't kept" {
   rig = bench_for("a")
   with Subject = Scripted { runs: ["x", "x", "a"].map(output => run_of(output)) } {
     failure = rig.attempt(cuts(2)) else panic("the first run fails")
-    expect shrink(rig, failure, 100).failure.steps == cuts(2)
+    expect shrink(rig, failure, 100, :steps).failure.steps == cuts(2)
   }
 }

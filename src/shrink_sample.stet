@@ -2,7 +2,6 @@
 import ./bench { Bench, Failure }
 import ./calm { Complaint, NoAnswer, RunCount, Unstable }
 import ./excerpt { Excerpt }
-import ./schedule
 import ./shrink { total_wait }
 import ./shrinking { Halving, Tries }
 import ./subject { CannotTest }
@@ -32,7 +31,7 @@ pub fn shrink(take all: Excerpt, rig: Bench, failure: Failure, settings: Setting
     tries: Tries.new(settings.max_tries),
   }
 
-  if not schedule.races_with_command(failure.steps) { shrinker.drop_lines() }
+  if not shrinking.keeps_lines_and_pauses(:steps_and_lines, failure.steps) { shrinker.drop_lines() }
   shrinker.smallest.ran_out_of_tries = shrinker.tries.have_run_out
   shrinker.smallest
 }
