@@ -1,11 +1,9 @@
-import ./fakes { Scripted, run_of, sample_of }
+import ./fakes { Scripted, run_of, sample_of, small_limits }
 import ./subject { Subject }
 import ./verdict { Ending }
 
-const limits = Limits { time: 1s, output_bytes: 100 }
-
 fn record_of(runs: List<Run>) -> Baseline {
-  with Subject = Scripted { runs } { record(sample_of(""), 3, limits) }
+  with Subject = Scripted { runs } { record(sample_of(""), 3, small_limits) }
 }
 
 test "runs that agree give the answer, whatever they print on standard error" {

@@ -1,4 +1,4 @@
-// Stand-ins for the command.
+// Stand-ins for the command, and the helpers that the tests share.
 import net
 import ./bench { Bench }
 import ./calm
@@ -7,9 +7,14 @@ import ./schedule { Step }
 import ./subject { Limits, Sample, SharedAnswer, Subject }
 import ./verdict { Ending, Run }
 
+pub const small_limits = Limits { time: 1s, output_bytes: 100 }
+
 pub fn run_of(output: Str, ending: Ending = :exited(0)) -> Run {
   Run { output: copy output.bytes, ending }
 }
+
+// Each letter is the output of one run.
+pub fn runs_of(outputs: Str) -> List<Run> { outputs.char_list().map(letter => run_of("{letter}")) }
 
 pub fn sample_of(text: Str) -> Sample { Frozen.of(copy text.bytes) }
 
@@ -29,15 +34,20 @@ pub Scripted is Subject {
   }
 }
 
-// A bench whose calm answer is this output, with exit code 0.
-pub fn bench_for(
+// Makes two calm runs of whichever command is in use.
+pub fn record_bench(sample: Str, timeout: Duration? = none) -> Bench {
+  Bench.new(calm.record(sample_of(sample), 2, small_limits), timeout)
+}
+
+// A bench whose calm answer is this output, with exit code 0. It doesn't run the command in use.
+pub fn bench_with_answer(
   output: Str,
   calm_run: Duration = 0s,
   timeout: Duration? = none,
   sample: Str = "a\nb\n",
 ) -> Bench {
   with Subject = Scripted { runs: [Run { ..run_of(output), elapsed: calm_run }] } {
-    Bench.new(calm.record(sample_of(sample), 2, Limits { time: 1s, output_bytes: 100 }), timeout)
+    record_bench(sample, timeout)
   }
 }
 
@@ -62,11 +72,6 @@ fn covers(step: Step, wanted: Step) -> Bool {
   if step is :pause(at, _) and wanted == :cut(at) { return true }
   least = wanted.wait() else return step == wanted
   step.wait() is some(ms) and ms >= least and step.with_wait(least) == wanted
-}
-
-// A bench for whichever command is in use.
-pub fn bench_of(sample: Str) -> Bench {
-  Bench.new(calm.record(sample_of(sample), 2, Limits { time: 1s, output_bytes: 100 }), none)
 }
 
 // Copies its sample, unless that has each of the needed texts and is cut just after a "!".

@@ -3,7 +3,7 @@ import exec { FakeExec, FakeStreams, Orphan, Script, ScriptStep, Scripts }
 import sim
 import ./bench { Bench, Failure }
 import ./child { Program }
-import ./fakes { DirectHandover, bench_for, sample_of }
+import ./fakes { DirectHandover, bench_with_answer, sample_of, small_limits }
 import ./handover { Handover }
 
 with Exec, Scripts = FakeExec.new(), Net = FakeStreams.new(), Handover = DirectHandover {}
@@ -12,9 +12,8 @@ fn filter() -> Program { Program.new("filter", []) }
 
 fn run_script(script: List<ScriptStep>, steps: [Step] = [], sample: Str = "a\nb\n") -> Run {
   Exec.register("filter", Script { steps: script })
-  limits = Limits { time: 1s, output_bytes: 100 }
   leftovers.adopt()
-  streams.with_threads(filter(), () => run_once(sample_of(sample), steps, limits, none))
+  streams.with_threads(filter(), () => run_once(sample_of(sample), steps, small_limits, none))
 }
 
 // A scripted command takes its input at once. This makes each write look unread for a while, and
@@ -96,7 +95,7 @@ fn Bench.attempt_process(self, steps: [Step]) -> Failure? {
 
 // An awkward run, whose time limit is 2 s.
 fn attempt_script(script: List<ScriptStep>, calm_output: Str) -> Failure? {
-  rig = bench_for(calm_output)
+  rig = bench_with_answer(calm_output)
   Exec.register("filter", Script { steps: script })
   rig.attempt_process([:cut(1)])
 }
@@ -142,7 +141,7 @@ test "by default, a command may need a calm run's time for each cut that it has 
   cuts: CutCount,
 ) {
   calm_run = Duration.from_ms(ms)
-  rig = bench_for("done", calm_run, sample: "a".repeat(cuts + 1))
+  rig = bench_with_answer("done", calm_run, sample: "a".repeat(cuts + 1))
   work = calm_run * (cuts + 1)
   expect rig.attempt_silent(a_byte_at_a_time(cuts), work) is none
 }
@@ -175,7 +174,7 @@ test "a hang is found at a limit that only the cuts and pauses that were read ad
   due = if places.any(at => at > bytes_read) { limit * 2 } else { limit }
 
   sample = "a".repeat(bytes_read).pad_end(6, '!')
-  failure = bench_for("done", calm_run, timeout, sample).attempt_silent(steps_of(drawn), 1h)
+  failure = bench_with_answer("done", calm_run, timeout, sample).attempt_silent(steps_of(drawn), 1h)
     else panic("it passed")
 
   // The schedule's own waits add a little, but less than a calm run would.
@@ -184,7 +183,7 @@ test "a hang is found at a limit that only the cuts and pauses that were read ad
 
 test "the limit grows by 30 s at most" {
   (cuts, growth) = each((42, 29.4s), (43, 30s), (2048, 30s))
-  rig = bench_for("done", 700ms, sample: "a".repeat(cuts))
+  rig = bench_with_answer("done", 700ms, sample: "a".repeat(cuts))
   failure = rig.attempt_silent(a_byte_at_a_time(cuts), 1h) else panic("it passed")
   expect failure.fault == :hung and failure.run.took(2s + 7s + growth)
 }
@@ -230,7 +229,7 @@ test "a process that was there before the run is left alone, however the run end
   script: List<ScriptStep> = each([:read_to_end], [:sleep(1h)], [:stdout("x".repeat(101))])
   Exec.register("filter", Script { steps: script })
   _ = streams.with_threads(filter(), () => with Subject = Process.new() {
-    subject.run(sample_of("a\n"), [], Limits { time: 10ms, output_bytes: 100 })
+    subject.run(sample_of("a\n"), [], Limits { ..small_limits, time: 10ms })
   })
 
   expect Exec.orphans.filter(other => other.is_running) == before.filter(other => other.is_running)

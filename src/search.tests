@@ -1,5 +1,5 @@
 import ./calm { Unstable }
-import ./fakes { Fragile, Picky, Racing, Scripted, bench_for, bench_of, run_of }
+import ./fakes { Fragile, Picky, Racing, Scripted, bench_with_answer, record_bench, runs_of }
 import ./schedule { Step }
 import ./subject { Subject }
 
@@ -9,8 +9,8 @@ fn two_trials() -> List<Trial> {
 
 // Each letter is the output of one run, and the calm answer is "a".
 fn search_with(outputs: Str) -> Finding? {
-  rig = bench_for("a")
-  with Subject = Scripted { runs: outputs.char_list().map(letter => run_of("{letter}")) } {
+  rig = bench_with_answer("a")
+  with Subject = Scripted { runs: runs_of(outputs) } {
     run(rig, two_trials(), Effort { replays: 2, shrink_tries: 100 })
   }
 }
@@ -21,7 +21,7 @@ test "a fault is found whichever trial shows it" {
   trials = List.filled_by(5, at => Trial { name: "a cut", steps: [:cut(at)] })
   needed: List<Step> = [:cut(each(0..5))]
   with Subject = Fragile { needed } {
-    finding = run(bench_for("right"), trials, Effort { replays: 2, shrink_tries: 0 })
+    finding = run(bench_with_answer("right"), trials, Effort { replays: 2, shrink_tries: 0 })
     expect finding?.failure.steps == needed
   }
 }
@@ -44,9 +44,9 @@ Transcript is Console {
 }
 
 test "whenever its answer drifts, only the trials that passed are listed" (good_runs: u8) {
-  rig = bench_for("a")
+  rig = bench_with_answer("a")
   trials = List.filled_by(256, at => Trial { name: "a cut", steps: [:cut(at)] })
-  runs = List.filled(good_runs, run_of("a")) + [run_of("x")]
+  runs = runs_of("a".repeat(good_runs) + "x")
   with Subject = Scripted { runs }, Console = Transcript {} {
     expect run(rig, trials, Effort { replays: 2, shrink_tries: 100 }) fails Unstable { .. }
     expect Console.lines == List.filled(good_runs, "  ok    a cut (1 step)")
@@ -60,15 +60,15 @@ test "a failure that doesn't repeat is only reported if many more calm runs agre
 
 test "the case that's reported is the shrunk one" with Subject = Fragile { needed: [:cut(2)] } {
   trials = [Trial { name: "many", steps: [:cut(1), :pause(2, 200), :cut(3)] }]
-  finding = run(bench_for("right"), trials, Effort { replays: 3, shrink_tries: 100 })
+  finding = run(bench_with_answer("right"), trials, Effort { replays: 3, shrink_tries: 100 })
     else panic("the trial fails")
   expect finding.failure.steps == [:cut(2)]
   expect finding.steps_at_first == 3 and finding.failed_replays == 3
 }
 
 test "a command that drifts while its case is being shrunk is unstable" {
-  rig = bench_for("a")
-  with Subject = Scripted { runs: ["x", "x", "a", "x", "a", "x"].map(output => run_of(output)) } {
+  rig = bench_with_answer("a")
+  with Subject = Scripted { runs: runs_of("xxaxax") } {
     trials = [Trial { name: "two", steps: [:cut(1), :cut(2)] }]
     expect run(rig, trials, Effort { replays: 2, shrink_tries: 100 }) fails Unstable { .. }
   }
@@ -76,8 +76,8 @@ test "a command that drifts while its case is being shrunk is unstable" {
 
 // Searches "a\nb\n" with a cut in its first line. Each letter is the output of one run.
 fn small_search_with(outputs: Str, max_tries: Size = 100) -> SmallFinding {
-  rig = bench_for("a")
-  with Subject = Scripted { runs: outputs.char_list().map(letter => run_of("{letter}")) } {
+  rig = bench_with_answer("a")
+  with Subject = Scripted { runs: runs_of(outputs) } {
     first = run(rig, two_trials(), Effort { replays: 2, shrink_tries: max_tries })
       else panic("the first trial fails")
     small =
@@ -112,7 +112,7 @@ test "with no tries, or a failure that never recurred, the sample is left alone"
 
 test "samples have their own tries, and the hint is for either kind" with Subject = Picky {} {
   (lines, cuts, ran_out) = each((4, 4, false), (8, 4, true), (4, 8, true))
-  rig = bench_of("!bcdefgh\n" + "a\n".repeat(lines - 1))
+  rig = record_bench("!bcdefgh\n" + "a\n".repeat(lines - 1))
   trial = Trial { name: "cuts", steps: List.filled_by(cuts, at => Step.cut(at + 1)) }
   first = run(rig, [trial], Effort { replays: 2, shrink_tries: 2 }) else panic("the trial fails")
   small =
@@ -124,7 +124,7 @@ test "a hang-up keeps the pause that lets it win its race, if lines may go too" 
   scope: Scope = each(:steps_and_lines, :steps)
   trial = Trial { name: "a race", steps: [:cut(1), :pause(2, 200), :hang_up(1)] }
   with Subject = Racing { lag: 0 } {
-    finding = run(bench_of("a\nb\n"), [trial], Effort { replays: 2, shrink_tries: 100, scope })
+    finding = run(record_bench("a\nb\n"), [trial], Effort { replays: 2, shrink_tries: 100, scope })
       else panic("the trial fails")
 
     expect finding.failure.steps == trial.steps[if scope is :steps_and_lines { 1 } else { 2 }..]

@@ -1,10 +1,8 @@
-import ./calm
-import ./fakes { Fragile, Scripted, bench_for, run_of, sample_of }
+import ./fakes { Fragile, Scripted, bench_with_answer, runs_of }
 import ./subject { Limits, Subject }
-import ./verdict { Run }
 
 fn shrunk(steps: [Step], needed: List<Step>, max_tries: Size = 10_000) -> Shrunk {
-  rig = bench_for("right")
+  rig = bench_with_answer("right")
   with Subject = Fragile { needed } {
     shrink(rig, rig.attempt(steps) else panic("the whole schedule fails"), max_tries, :steps)
   }
@@ -39,11 +37,7 @@ test "when the tries run out, the smallest case so far is kept" {
 }
 
 test "a wait isn't shrunk below the length of a calm run" {
-  calm_run = Run { ..run_of("right"), elapsed: 150ms }
-  rig = with Subject = Scripted { runs: [calm_run] } {
-    Bench.new(calm.record(sample_of(""), 2, Limits { time: 1s, output_bytes: 100 }), none)
-  }
-
+  rig = bench_with_answer("right", calm_run: 150ms)
   with Subject = Fragile { needed: [:clog(0, 1)] } {
     failure = rig.attempt([:clog(0, 3200)]) else panic("the schedule fails")
     expect shrink(rig, failure, 100, :steps).failure.steps == [:clog(0, 400)]
@@ -51,8 +45,8 @@ test "a wait isn't shrunk below the length of a calm run" {
 }
 
 test "a smaller schedule that only fails once isn't kept" {
-  rig = bench_for("a")
-  with Subject = Scripted { runs: ["x", "x", "a"].map(output => run_of(output)) } {
+  rig = bench_with_answer("a")
+  with Subject = Scripted { runs: runs_of("xxa") } {
     failure = rig.attempt(cuts(2)) else panic("the first run fails")
     expect shrink(rig, failure, 100, :steps).failure.steps == cuts(2)
   }

@@ -71,7 +71,7 @@ fn Shrinker.adopt_if_it_fails(edit self, take candidate: Excerpt) {
   }
 
   if not @tries.spend() { return }
-  rig = bench_for(candidate.bytes(), @smallest.rig, @settings) else return
+  rig = record_if_comparable(candidate.bytes(), @smallest.rig, @settings) else return
   if rig.attempt(candidate.steps) is none { return }
   failure = rig.attempt(candidate.steps) else return
   @smallest = Shrunk { kept: candidate, rig, failure }
@@ -79,7 +79,7 @@ fn Shrinker.adopt_if_it_fails(edit self, take candidate: Excerpt) {
 
 // Returns none if the sample is to be passed over. Another exit code than the larger sample's
 // suggests that the command rejects this one, which would make any fault a different bug.
-fn bench_for(take sample: List<u8>, larger: Bench, settings: Settings) -> Bench? {
+fn record_if_comparable(take sample: List<u8>, larger: Bench, settings: Settings) -> Bench? {
   claim before calm.record(_, runs, _) { runs == settings.runs }
   claim if fails { subject.run failed _ }
 

@@ -1,4 +1,4 @@
-import ./fakes { Picky, Racing, Scripted, bench_of, run_of }
+import ./fakes { Picky, Racing, Scripted, record_bench, run_of, runs_of }
 import ./schedule { Step }
 import ./subject { Subject }
 import ./verdict { Run }
@@ -11,7 +11,7 @@ fn shrunk(
   max_tries: Size = 10_000,
   timeout: Duration? = none,
 ) -> Outcome {
-  rig = bench_of(sample)
+  rig = record_bench(sample)
   failure = rig.attempt(steps) else panic("the whole sample fails")
   found = shrink(Excerpt.new(sample, steps), rig, failure, Settings { runs: 2, timeout, max_tries })
   Outcome {
@@ -48,9 +48,6 @@ test "when the tries run out, the smallest sample so far is kept" with Subject =
   expect shrunk("!\n" + "a\n".repeat(7), [:cut(1)], max_tries: 3)
     == Outcome { sample: "!\n", steps: [:cut(1)] }
 }
-
-// Each letter is the output of one run.
-fn runs_of(outputs: Str) -> List<Run> { outputs.char_list().map(letter => run_of("{letter}")) }
 
 test "the only line or step never goes" {
   with Subject = Scripted { runs: runs_of("aax") } {
@@ -97,7 +94,7 @@ test "a smaller sample has its own default time limit, or else the one that's gi
 }
 
 test "an interruption isn't taken for a sample that has no answer" with Subject = Picky {} {
-  rig = bench_of("!\na\n")
+  rig = record_bench("!\na\n")
   failure = rig.attempt([:cut(1)]) else panic("the whole sample fails")
   Subject.run.answer_next(:canceled)
   settings = Settings { runs: 2, timeout: none, max_tries: 9 }
@@ -121,8 +118,8 @@ test "a small case fails whenever the whole one would, however lucky the shrinki
   if pause is some(at) { steps.push(:pause(at, 200)) }
   small = with Subject = Racing { lag: 0 } { shrunk(sample, steps) }
   with Subject = Racing { lag } {
-    if bench_of(sample).attempt(steps) is not none {
-      expect bench_of(small.sample).attempt(small.steps) is not none
+    if record_bench(sample).attempt(steps) is not none {
+      expect record_bench(small.sample).attempt(small.steps) is not none
     }
   }
 }
