@@ -18,10 +18,7 @@ write_filter 0.02
 seq 100 > lines
 write_case lines "$(seq -s , -f '{"cut":%g}' 150 | sed 's/"cut":\([0-9]*0\)}/"pause":[\1,1]}/g')"
 expect_exit 0 -i lines --runs 2 --replay case "$python" -S filter.py
-expect_output '2 calm runs agree: 4 bytes of output, exit code 0
-  ok    the saved case (150 steps)
-  ok    the saved case (150 steps)
-PASS: no fault in 2 awkward runs.'
+expect_passing_replay 2 '4 bytes of output, exit code 0' '150 steps'
 
 # In the search, up to the most cuts that a schedule has. Shrinking a false hang would take minutes.
 write_filter 0.005

@@ -44,8 +44,8 @@ expect_text out 'UNSTABLE'
 # The end of a long complaint is shown, even if it's all in an enlarged pipe when the command exits.
 # The command suspends the tester meanwhile, as a busy machine might.
 cat > long.py << 'END'
-import fcntl, os, signal, sys, time
-tester = int(sys.argv[1])
+import fcntl, os, signal, time
+tester = int(os.environ["TESTER_PID"])
 fcntl.fcntl(2, fcntl.F_SETPIPE_SZ, 1 << 20)
 os.close(1)
 os.kill(tester, signal.SIGSTOP)
@@ -56,5 +56,5 @@ else:
     os.write(2, b"more\n" * 150_000 + b"the end\n")
 os._exit(1)
 END
-sh -c 'exec "$@" $$' sh "$PROGRAM" -i words "$python" -S long.py > out 2> err || [ $? = 2 ]
+expect_exit 2 -i words "$python" -S long.py
 expect_text err 'the end'

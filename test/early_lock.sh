@@ -6,8 +6,8 @@ set -eu
 # With one processor and no preemption, the command can suspend the tester before it gets to do so.
 cpu=$("$python" -c 'import os; print(max(os.sched_getaffinity(0)))')
 cat > early.sh << 'END'
-kill -STOP "$2"
-(sleep 0.3; kill -CONT "$2") <&- >&- 2>&- &
+kill -STOP "$TESTER_PID"
+(sleep 0.3; kill -CONT "$TESTER_PID") <&- >&- 2>&- &
 exec < /dev/stdin > /dev/stdout 2> /dev/stderr
 echo $$ >> started
 exec "$1" -S -c '
@@ -16,8 +16,7 @@ signal.alarm(8)
 a, b = socket.socketpair()
 os.splice(b.fileno(), 1, 65536)'
 END
-timeout -s KILL 100 taskset -c "$cpu" chrt --batch 0 sh -c 'exec "$@" $$' sh \
-  "$PROGRAM" -i sample --runs 6 --timeout 300ms sh early.sh "$python" > out 2> err || [ $? = 2 ] ||
-  fail "expected exit code 2"
+launcher="timeout -s KILL 100 taskset -c $cpu chrt --batch 0"
+expect_exit 2 -i sample --runs 6 --timeout 300ms sh early.sh "$python"
 expect_text err "doesn't finish"
 expect_gone started

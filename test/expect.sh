@@ -47,11 +47,7 @@ expect_exit 1 --runs 2 --replay case --expect want sh -c 'echo run >> runs; echo
 echo '{"sample_base64": "Y2F0Cg==", "steps": [{"cut": 1}]}' > case
 : > want
 expect_exit 0 --runs 2 --replay case --expect want grep dog
-expect_output "2 calm runs agree: 0 bytes of output, exit code 1
-That's the expected output.
-  ok    the saved case (1 step)
-  ok    the saved case (1 step)
-PASS: no fault in 2 awkward runs."
+expect_passing_replay 2 '0 bytes of output, exit code 1' '1 step' "That's the expected output."
 expect_exit 1 --replay case --expect want cat
 
 # It's read once, before any run, and may be a pipe or hold any bytes.

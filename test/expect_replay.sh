@@ -5,15 +5,6 @@ set -eu
 
 faulty='dd bs=1000 count=1 2>/dev/null | sed s/é/e/; sed s/é/e/'
 
-# Runs the replay line of the last report with a script as the filter.
-# Usage: expect_replay_exit CODE SCRIPT
-expect_replay_exit() {
-  replay_code=$1
-  echo "$2" > filter.sh
-  pipetest() { expect_exit "$replay_code" "$@"; }
-  eval "$line"
-}
-
 echo café > sample
 echo cafe > want
 echo "$faulty" > filter.sh
@@ -39,12 +30,7 @@ Saved. To replay it:
   pipetest --input=sample --replay=case --expect=want --timeout=5s -- sh filter.sh"
 
 expect_exit 0 --input=sample --replay=case --expect=want --timeout=5s -- sed s/é/e/
-expect_output "3 calm runs agree: 5 bytes of output, exit code 0
-That's the expected output.
-  ok    the saved case (1 step)
-  ok    the saved case (1 step)
-  ok    the saved case (1 step)
-PASS: no fault in 3 awkward runs."
+expect_passing_replay 3 '5 bytes of output, exit code 0' '1 step' "That's the expected output."
 
 # The case is the same without the option.
 expect_exit 1 -i sample --save plain sh filter.sh
@@ -53,10 +39,12 @@ cmp case plain || fail "the option changed the case"
 # The name is quoted, a copy of the file can be replaced, and a wrong fix is caught.
 cp want "it's right"
 expect_exit 1 -i sample --expect "it's right" --save want sh filter.sh
-line=$(tail -n 1 out)
-expect_replay_exit 1 cat
+cp out report
+echo cat > filter.sh
+expect_replay_line_exit 1 report
 expect_text out 'even a calm run gives the wrong output'
-expect_replay_exit 0 'sed s/é/e/'
+echo 'sed s/é/e/' > filter.sh
+expect_replay_line_exit 0 report
 
 # A smaller sample goes by its own calm runs, so its case fails until the filter is mended.
 printf 'one\ncafé\nthree\n' > sample
@@ -65,11 +53,12 @@ echo "$faulty" > filter.sh
 expect_exit 1 -i sample --expect want --shrink-sample --save case sh filter.sh
 expect_text out 'The sample has 1 line (6 bytes), down from 3 lines'
 expect_text case '{"sample_base64":"Y2Fmw6kK","steps":[{"cut":4}]}'
-line=$(tail -n 1 out)
-[ "$line" = '  pipetest --replay=case -- sh filter.sh' ] || fail "expected no --expect"
-expect_replay_exit 1 "$faulty"
+cp out report
+[ "$(tail -n 1 report)" = '  pipetest --replay=case -- sh filter.sh' ] || fail "expected no --expect"
+expect_replay_line_exit 1 report
 expect_text out 'FAIL  the saved case'
-expect_replay_exit 0 'sed s/é/e/'
+echo 'sed s/é/e/' > filter.sh
+expect_replay_line_exit 0 report
 
 # The option stays if no line goes, or if those that go make no difference to the output.
 echo "$faulty" > filter.sh

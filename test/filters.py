@@ -1,4 +1,4 @@
-# Filters that are right on a file and wrong in a pipe, each in one way: filters.py NAME
+# Filters for the scripts in this folder, first faulty ones and then sound ones: filters.py NAME
 import fcntl
 import json
 import os
@@ -16,6 +16,9 @@ def chunks():
 
 def read_all():
     return b"".join(chunks())
+
+
+# FAULTY FILTERS. Each is right on a file, and wrong in a pipe in one way.
 
 
 def decodes_each_read():
@@ -143,7 +146,9 @@ def gives_up_on_a_reader_that_slows_down():
         written += os.write(1, data[written:written + 4096])
 
 
-# The rest are unusual, but sound.
+# SOUND FILTERS. Each is unusual in one way, and has to pass.
+
+
 def logs_its_reads():
     pieces = list(chunks())
     with open("reads", "a") as log:

@@ -39,14 +39,7 @@ expect_exit 2 -i sample --timeout 500ms sh -c 'trap "" TERM; setsid sleep 100 & 
 expect_gone stuck
 
 # A signal ends the tester, and the command with it.
-"$PROGRAM" -i sample sh -c 'sleep 100 & echo $! $$ > signaled; yes >&2' > out 2> err &
-until [ -s signaled ]; do sleep 0.05; done
-kill $!
-code=0
-wait $! || code=$?
-[ "$code" = 143 ] || fail "expected to end by SIGTERM, but got $code"
-expect_gone signaled
-[ ! -s err ] || fail "an interruption was reported as an error"
+expect_stop_by TERM 0 -i sample sh -c 'sleep 100 & echo $! $$ > started; yes >&2'
 
 expect_exit 2 -i sample no-such-command
 expect_text err "can't run no-such-command"

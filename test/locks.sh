@@ -70,14 +70,6 @@ done
 
 # An interruption doesn't wait for the lock either.
 for stream in 0 1 2; do
-  rm started
-  "$tester" -i large "$python" -S lock.py $stream grandchild hangs > out 2> err &
-  until [ -s started ]; do sleep 0.05; done
-  sleep 0.3
-  kill $!
-  code=0
-  wait $! || code=$?
-  [ "$code" = 143 ] && [ ! -s err ] || fail "expected to end quietly by SIGTERM, but got $code"
-  expect_gone started
+  expect_stop_by TERM 0.3 -i large "$python" -S lock.py $stream grandchild hangs
   [ ! -e outlived ] || fail "the holder of stream $stream wasn't stopped"
 done

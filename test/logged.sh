@@ -31,7 +31,4 @@ expect_text err licence
 
 # Silence is still an answer, and waiting for it isn't a hang.
 expect_exit 0 -i lines --runs 2 --replay case --timeout 1s sh -c 'sleep 20 >/dev/null & cat; exit 1'
-expect_output '2 calm runs agree: 4 bytes of output, exit code 1
-  ok    the saved case (1 step)
-  ok    the saved case (1 step)
-PASS: no fault in 2 awkward runs.'
+expect_passing_replay 2 '4 bytes of output, exit code 1' '1 step'

@@ -4,6 +4,6 @@
 set -eu
 . "$(dirname "$0")/helpers.sh"
 
-expect_replay '\{"cut":[0-9]+\},\{"clog":\[0,[0-9]+\]\}' loses_a_byte_if_cut_and_clogged sample --mixtures 40
+expect_case_replays '\{"cut":[0-9]+\},\{"clog":\[0,[0-9]+\]\}' loses_a_byte_if_cut_and_clogged sample --mixtures 40
 expect_text report 'FAIL  random mixture'
 expect_text report 'The case has 2 steps'

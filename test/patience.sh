@@ -23,27 +23,25 @@ cat > suspends.sh << 'END'
 cat > /dev/null
 echo >> runs
 if [ "$(wc -l < runs)" = 3 ]; then
-  kill -STOP "$2"
-  (sleep 2.5; kill -CONT "$2") > /dev/null 2>&1 &
+  kill -STOP "$TESTER_PID"
+  (sleep 2.5; kill -CONT "$TESTER_PID") > /dev/null 2>&1 &
 fi
 seq "$1"
 END
 write_case sample '{"cut":4}'
 for count in 3 60000; do
   rm -f runs
-  sh -c 'exec "$@" $$' sh "$PROGRAM" -i sample --runs 2 --timeout 2s --replay case \
-    sh suspends.sh "$count" > out 2> err || fail "the tester's suspension was blamed on the command"
+  expect_exit 0 -i sample --runs 2 --timeout 2s --replay case sh suspends.sh "$count"
 done
 
 # It's suspended for 4 s in the first calm run. A wait is twice a calm run, which that isn't part of.
 cat > suspends_once.sh << 'END'
 if mkdir suspended 2> /dev/null; then
-  kill -STOP "$3"
-  (sleep 4; kill -CONT "$3") > /dev/null 2>&1 &
+  kill -STOP "$TESTER_PID"
+  (sleep 4; kill -CONT "$TESTER_PID") > /dev/null 2>&1 &
 fi
 exec "$1" -S "$2" drops_what_does_not_fit
 END
-sh -c 'exec "$@" $$' sh "$PROGRAM" -i one-byte --runs 2 --shrink-tries 0 --save waited \
-  sh suspends_once.sh "$python" "$filters" > out 2> err || [ $? = 1 ]
+expect_exit 1 -i one-byte --runs 2 --shrink-tries 0 --save waited sh suspends_once.sh "$python" "$filters"
 ms=$(sed 's/.*"clog":\[0,\([0-9]*\)\].*/\1/' waited)
 [ "$ms" -lt 8000 ] || fail "the suspension made the tester wait for $ms ms"

@@ -6,8 +6,7 @@ set -eu
 expect_exit 1 -i sample --save 'my case.json' --timeout 20s "$python" -S "$filters" converts_each_read
 expect_text 'my case.json' '"steps":[{"cut":14}]'
 
-pipetest() { expect_exit 1 "$@"; }
-eval "$(tail -n 1 out)"
+expect_replay_line_exit 1 out
 expect_text out 'FAIL  the saved case (1 step)'
 expect_text out 'cut the input after 14 bytes, between CR and LF'
 
@@ -35,10 +34,10 @@ expect_text out 'cut the input after 14 bytes'
 
 # A full pipe and a hang-up are replayed too. Waits are in replay_waits.sh, and two steps at once in
 # mixtures.sh.
-expect_replay '\{"clog":\[0,[0-9]+\]\}' drops_what_does_not_fit sample --pause 500ms
-expect_replay '\{"hang_up":0\}' retries_a_broken_pipe sample --timeout 1s
+expect_case_replays '\{"clog":\[0,[0-9]+\]\}' drops_what_does_not_fit sample --pause 500ms
+expect_case_replays '\{"hang_up":0\}' retries_a_broken_pipe sample --timeout 1s
 
 # The line repeats the limits, since a calm run may need them.
 expect_exit 1 -i sample --save big.json --timeout 1500ms --max-output 300 "$python" -S "$filters" converts_each_read
 expect_text out ' --timeout=1.5s --max-output=300 -- '
-eval "$(tail -n 1 out)"
+expect_replay_line_exit 1 out

@@ -14,13 +14,11 @@ expect_same_command() {
   input=$1 saved=$2
   shift 2
   expect_exit 1 -i "$input" --save "$saved" sh reads_once.sh "$@"
-  sed '1,/^Saved/d' out > line
   rm arguments
 
-  pipetest() { expect_exit 1 "$@"; }
-  . ./line
-  printf '%s\0' "$@" | cmp - arguments || fail "other arguments were replayed: $(cat line)"
-  ! LC_ALL=C grep -q '[[:cntrl:]]' line || fail "a terminal wouldn't show $(cat -v line)"
+  expect_replay_line_exit 1 out
+  printf '%s\0' "$@" | cmp - arguments || fail "other arguments were replayed: $(cat replay_line)"
+  ! LC_ALL=C grep -q '[[:cntrl:]]' replay_line || fail "a terminal wouldn't show $(cat -v replay_line)"
 }
 
 # As for `tr é e` in Latin-1, and for tr -d with a CR.

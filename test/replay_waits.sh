@@ -3,7 +3,7 @@
 set -eu
 . "$(dirname "$0")/helpers.sh"
 
-expect_replay '\{"pause":\[4,1000\]\}' takes_a_pause_for_the_end sample --pause 1s
+expect_case_replays '\{"pause":\[4,1000\]\}' takes_a_pause_for_the_end sample --pause 1s
 
 seq 60000 > large
-expect_replay '\{"stall":\[174447,[0-9]+\]\}' gives_up_on_a_reader_that_slows_down large --pause 800ms
+expect_case_replays '\{"stall":\[174447,[0-9]+\]\}' gives_up_on_a_reader_that_slows_down large --pause 800ms

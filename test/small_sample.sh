@@ -150,10 +150,7 @@ expect_text small '{"sample_base64":"YwpkCg==","steps":[{"cut":2}]}'
 # A PASS is unchanged.
 printf 'a\nb\nc\nd\n' > sample
 expect_exit 0 -i sample --runs 2 --replay case --shrink-sample cat
-expect_output '2 calm runs agree: 8 bytes of output, exit code 0
-  ok    the saved case (1 step)
-  ok    the saved case (1 step)
-PASS: no fault in 2 awkward runs.'
+expect_passing_replay 2 '8 bytes of output, exit code 0' '1 step'
 
 # The replayed case isn't overwritten under any name, or if it comes through a pipe.
 ln -s case soft

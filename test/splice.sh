@@ -7,10 +7,7 @@ limit_tester
 printf 'a\nb\n' > lines
 write_case lines '{"pause":[2,200]}'
 expect_exit 0 -i lines --runs 2 --replay case "$python" -S "$filters" splices_its_output
-expect_output '2 calm runs agree: 4 bytes of output, exit code 0
-  ok    the saved case (1 step)
-  ok    the saved case (1 step)
-PASS: no fault in 2 awkward runs.'
+expect_passing_replay 2 '4 bytes of output, exit code 0' '1 step'
 
 expect_exit 0 -i lines --timeout 1s "$python" -S "$filters" splices_its_output
 

@@ -6,11 +6,6 @@ set -eu
 printf 'one\n' > word
 write_case word '{"cut":2}'
 
-passed='2 calm runs agree: 4 bytes of output, exit code 0
-  ok    the saved case (1 step)
-  ok    the saved case (1 step)
-PASS: no fault in 2 awkward runs.'
-
 hung='2 calm runs agree: 4 bytes of output, exit code 0
   FAIL  the saved case (1 step)
 
@@ -42,11 +37,11 @@ expect_output "$hung"
 
 # The default allows for ten calm runs, where 2 s and one for the cut wouldn't do.
 expect_exit 0 -i word --runs 2 --replay case sh sleeps.sh 0.3 2.3
-expect_output "$passed"
+expect_passing_replay 2 '4 bytes of output, exit code 0' '1 step'
 
 # By default, a calm run may take far longer than the others.
 expect_exit 0 -i word --runs 2 --replay case sh -c 'mkdir once 2>/dev/null && sleep 4; cat'
-expect_output "$passed"
+expect_passing_replay 2 '4 bytes of output, exit code 0' '1 step'
 
 # A calm run has just the limit for its last piece, however steadily it reads and prints.
 seq 20 > lines
