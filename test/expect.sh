@@ -63,24 +63,8 @@ expect_text err grumble
 expect_exit 3 -i sample --expect want sh -c 'echo $$'
 expect_exit 3 --runs 2 --replay case --expect want sh -c 'echo >> count; [ $(wc -l < count) -gt 2 ] || cat'
 
-# The command isn't run if the file can't be read, or would be overwritten under any name.
+# The command isn't run if the file can't be read.
 expect_exit 2 -i sample --expect missing touch ran
 expect_text err 'no such file'
 expect_exit 2 -i sample --expect . touch ran
-
-echo dog > want
-ln -s want soft
-ln want hard
-for name in ./want soft hard; do
-  expect_exit 2 -i sample --expect want --save $name touch ran
-  expect_output ''
-  expect_text err overwrite
-  expect_exit 2 -i sample --expect $name --save want touch ran
-  expect_text err overwrite
-done
-
-expect_exit 2 -i sample --expect /dev/stdin --save want touch ran < want
-expect_text err overwrite
-cat want | expect_exit 2 -i sample --expect /dev/stdin --save want touch ran
-expect_text err overwrite
 [ ! -e ran ] || fail "the command was run"

@@ -18,16 +18,6 @@ expect_exit 0 -i sample --pause 1ms --save unused.json cat
 expect_exit 3 -i sample --save unused.json sh -c 'echo $$'
 [ ! -e unused.json ] || fail "a case was saved"
 
-# The sample isn't overwritten, even if it comes on standard input.
-cp sample only-copy
-expect_exit 2 -i - --save only-copy "$python" -S "$filters" converts_each_read < only-copy
-cmp sample only-copy || fail "the sample was overwritten"
-
-# Any other file is replaced, even one of the same size.
-tr a b < sample > other
-expect_exit 1 -i - --save other "$python" -S "$filters" converts_each_read < sample
-expect_text other '"steps":[{"cut":14}]'
-
 # A case that can't be saved is still shown.
 expect_exit 2 -i sample --save no/such/folder "$python" -S "$filters" converts_each_read
 expect_text out 'cut the input after 14 bytes'

@@ -151,18 +151,3 @@ expect_text small '{"sample_base64":"YwpkCg==","steps":[{"cut":2}]}'
 printf 'a\nb\nc\nd\n' > sample
 expect_exit 0 -i sample --runs 2 --replay case --shrink-sample cat
 expect_passing_replay 2 '8 bytes of output, exit code 0' '1 step'
-
-# The replayed case isn't overwritten under any name, or if it comes through a pipe.
-ln -s case soft
-ln case hard
-for name in ./case soft hard; do
-  expect_exit 2 --runs 2 --replay case --shrink-sample --save $name touch ran
-  expect_output ''
-  expect_text err overwrite
-done
-
-expect_exit 2 --replay /dev/stdin --shrink-sample --save case touch ran < case
-expect_text err overwrite
-cat case | expect_exit 2 --replay /dev/stdin --shrink-sample --save case touch ran
-expect_text err overwrite
-[ ! -e ran ] || fail "the command was run"

@@ -1,8 +1,54 @@
 #!/bin/sh
-# --save never replaces the command, or a file that's one of its arguments.
+# --save never replaces the sample, the expected output, the case that's replayed, the command or a
+# file that's one of its arguments.
 set -eu
 . "$(dirname "$0")/helpers.sh"
 
+# The sample isn't overwritten, even if it comes on standard input.
+cp sample only-copy
+expect_exit 2 -i - --save only-copy "$python" -S "$filters" converts_each_read < only-copy
+cmp sample only-copy || fail "the sample was overwritten"
+
+# Any other file is replaced, even one of the same size.
+tr a b < sample > other
+expect_exit 1 -i - --save other "$python" -S "$filters" converts_each_read < sample
+expect_text other '"steps":[{"cut":14}]'
+
+# The expected output is spared under any name, or if it comes through a pipe.
+echo dog > want
+ln -s want soft
+ln want hard
+for name in ./want soft hard; do
+  expect_exit 2 -i sample --expect want --save $name touch ran
+  expect_output ''
+  expect_text err overwrite
+  expect_exit 2 -i sample --expect $name --save want touch ran
+  expect_text err overwrite
+done
+
+expect_exit 2 -i sample --expect /dev/stdin --save want touch ran < want
+expect_text err overwrite
+cat want | expect_exit 2 -i sample --expect /dev/stdin --save want touch ran
+expect_text err overwrite
+
+# So is the case that's replayed.
+echo '{"sample_base64": "YQpiCmMKZAo=", "steps": [{"cut": 6}]}' > case
+ln -sf case soft
+ln -f case hard
+for name in ./case soft hard; do
+  expect_exit 2 --runs 2 --replay case --shrink-sample --save $name touch ran
+  expect_output ''
+  expect_text err overwrite
+done
+
+expect_exit 2 --replay /dev/stdin --shrink-sample --save case touch ran < case
+expect_text err overwrite
+cat case | expect_exit 2 --replay /dev/stdin --shrink-sample --save case touch ran
+expect_text err overwrite
+[ ! -e ran ] || fail "the command was run"
+
+# The command is spared, and so is a file that's one of its arguments.
+rm soft hard
 printf 'café\n' > sample
 cat > filter.py << END
 #!$python -S
