@@ -12,3 +12,6 @@ for signal in HUP INT TERM QUIT XCPU; do
   # It has exited, and a process that it left behind holds its output open.
   expect_stop_by $signal 0 -i sample sh -c '(sleep 0.2; exec sh -c "echo \$\$ > started; exec sleep 20") &'
 done
+
+# A flood of standard error doesn't keep the signal from being noticed.
+expect_stop_by TERM 0 -i sample sh -c 'sleep 100 & echo $! $$ > started; yes >&2'

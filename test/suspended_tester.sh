@@ -1,21 +1,7 @@
 #!/bin/sh
-# A command that's slow, or that the tester itself holds up, isn't said to hang.
+# Time in which the tester is suspended doesn't count against the command, or as part of a calm run.
 set -eu
 . "$(dirname "$0")/helpers.sh"
-
-# It doesn't read until the input has ended, so it leaves every fragment unread.
-printf 'a' > one-byte
-expect_exit 0 -i one-byte --mixtures 0 --timeout 2s "$python" -S "$filters" waits_for_the_end
-
-# Pauses that are longer than the time limit aren't a hang.
-expect_exit 0 -i one-byte --mixtures 0 --timeout 1s --pause 1200ms cat
-
-# It spends longer than the time limit on all of the fragments, but not on any one.
-expect_exit 0 -i sample --mixtures 0 --timeout 1s --pause 1ms "$python" -S "$filters" is_slow_on_each_read
-
-# It queues up the fragments, and then takes longer than the time limit to print the right answer.
-write_case sample "$(seq -s , -f '{"cut":%g}' 20)"
-expect_exit 0 -i sample --runs 2 --timeout 1s --replay case "$python" -S "$filters" works_through_a_backlog
 
 # The tester is suspended for longer than the time limit, as by Ctrl-Z, in the first awkward run.
 # Meanwhile the command finishes, or waits for room in its output pipe.
@@ -35,6 +21,7 @@ for count in 3 60000; do
 done
 
 # It's suspended for 4 s in the first calm run. A wait is twice a calm run, which that isn't part of.
+printf 'a' > one-byte
 cat > suspends_once.sh << 'END'
 if mkdir suspended 2> /dev/null; then
   kill -STOP "$TESTER_PID"

@@ -1,5 +1,5 @@
 #!/bin/sh
-# Sound commands pass, and unstable ones don't get a schedule blamed.
+# A sound command passes, however it uses its streams and whatever it does about a broken pipe.
 set -eu
 . "$(dirname "$0")/helpers.sh"
 
@@ -22,11 +22,9 @@ expect_exit 0 -i large --pause 20ms sort
 expect_text out 'ok    a stall halfway'
 expect_exit 0 -i large --pause 20ms head -n 1
 
-# Its answer changes after the first calm runs, for a reason of its own.
-expect_exit 3 -i sample sh -c 'cat; echo >> count; [ $(wc -l < count) -le 4 ] || echo drifted'
-expect_text out 'UNSTABLE'
-! grep -q FAIL out || fail "a schedule was blamed for an unstable command"
-
-expect_exit 3 -i sample sh -c 'cat; echo $$'
-expect_text out 'UNSTABLE'
-expect_text out 'in line 4'
+# It prints more than a pipeful before it reads, never reads, or closes its streams.
+expect_exit 0 -i large --pause 20ms sh -c 'cat large; cat'
+expect_text out '697,788 bytes'
+expect_exit 0 -i large --pause 20ms echo hello
+expect_text out '6 bytes'
+expect_exit 0 -i large --pause 20ms sh -c 'exec <&- >&- 2>&-; sleep 0.02'

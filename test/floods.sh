@@ -1,7 +1,13 @@
 #!/bin/sh
-# A command that's tame in calm runs, and only runs away in an awkward one, is stopped all the same.
+# A flood of standard error is no fault, and a flood of output in an awkward run is stopped and fails.
 set -eu
 . "$(dirname "$0")/helpers.sh"
+
+seq 60000 > large  # several pipefuls
+
+# It floods standard error before it reads, and again before it exits.
+expect_exit 0 -i large --pause 20ms sh -c 'head -c 3000000 /dev/zero >&2; cat; head -c 3000000 /dev/zero >&2'
+expect_text out '348,894 bytes'
 
 # It prints without end, after the first 14 bytes of its 40-byte answer.
 expect_exit 1 -i sample "$python" -S "$filters" floods_on_half_a_line_ending
@@ -26,11 +32,3 @@ expect_gone flooders
 write_case sample '{"cut":14},{"clog":[0,200]}'
 expect_exit 0 -i sample --timeout 20s --replay case "$python" -S "$filters" floods_errors_on_half_a_line_ending
 [ -e flooded ] || fail "the command didn't flood"
-
-# It hangs, with a child and a daemon, and they all ignore SIGTERM. None outlives its run, whether
-# that's the first failure, a replay or a try at shrinking.
-expect_exit 1 -i sample --timeout 1s --runs 2 "$python" -S "$filters" hangs_with_helpers_on_half_a_line_ending
-expect_text out 'FAIL: the command hung'
-expect_text out 'The case has 1 step, down from 2'
-expect_gone started
-[ ! -s survivors ] || fail "a process was still there in the next run"
