@@ -22,12 +22,27 @@ expect_exit 3 -i sample --save unused.json sh -c 'echo $$'
 expect_exit 2 -i sample --save no/such/folder "$python" -S "$filters" converts_each_read
 expect_text out 'cut the input after 14 bytes'
 
-# A full pipe and a hang-up are replayed too. Waits are in replay_waits.sh, and two steps at once in
-# mixtures.sh.
+# A full pipe and a hang-up are replayed too. Waits are in saved_waits.sh, and two steps at once in
+# catches_mixed_faults.sh.
 expect_case_replays '\{"clog":\[0,[0-9]+\]\}' drops_what_does_not_fit sample --pause 500ms
 expect_case_replays '\{"hang_up":0\}' retries_a_broken_pipe sample --timeout 1s
 
-# The line repeats the limits, since a calm run may need them.
-expect_exit 1 -i sample --save big.json --timeout 1500ms --max-output 300 "$python" -S "$filters" converts_each_read
-expect_text out ' --timeout=1.5s --max-output=300 -- '
-expect_replay_line_exit 1 out
+# A case that holds its sample replays by itself, and one that doesn't still needs --input.
+printf 'a\nb\nc\nd\n' > letters
+printf '{"sample_base64": "YQpiCmMKZAo=", "steps": [{"cut": 6}]}' > case
+
+expect_exit 0 --replay case sh -c 'tee fed'
+cmp letters fed || fail "other bytes were replayed"
+expect_exit 1 --replay case dd bs=1000 count=1
+expect_text out 'cut the input after 6 bytes'
+expect_exit 0 -i letters --replay case cat
+
+printf 'a\nb\nc\ne\n' > other
+expect_exit 2 -i other --runs 2 --replay case cat
+expect_output ''
+expect_text err different
+
+write_case letters '{"cut":6}'
+expect_exit 2 --replay case cat < letters
+expect_output ''
+expect_text err '--input is needed'
