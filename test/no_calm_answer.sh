@@ -11,7 +11,8 @@ expect_text err "doesn't finish"
 expect_exit 2 -i sample --timeout 300ms sh -c 'yes >&2'
 expect_text err "doesn't finish"
 expect_exit 2 -i sample --max-output 1 yes
-expect_text err 'prints more than'
+expect_output ''
+expect_text err 'prints more than --max-output'
 
 # It suspends itself, or kills its whole process group.
 expect_exit 2 -i sample --timeout 300ms sh -c 'kill -STOP $$'

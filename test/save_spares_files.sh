@@ -68,6 +68,7 @@ expect_refusal() {
 }
 
 expect_refusal ./filter.py "$python" filter.py
+expect_refusal filter.py ./filter.py  # It can't even be run yet.
 
 # Either side may have any of its names, as the program or as any argument.
 chmod +x filter.py

@@ -15,6 +15,9 @@ expect_exit 0 -i /dev/null cat
 # write error, or leave quietly.
 expect_exit 0 -i sample --pause 20ms sh -c 'trap "" PIPE; cat'
 expect_exit 0 -i sample --pause 20ms sh -c 'cat; exit 0'
+echo '{"sample_base64": "b25lCg==", "steps": [{"hang_up": 0}]}' > case
+expect_exit 0 --runs 2 --replay case cat
+expect_passing_replay 2 '4 bytes of output, exit code 0' '1 step'
 
 # These read all of a large sample before they write, or only a part of it.
 seq 60000 > large

@@ -30,3 +30,26 @@ expect_text out 'awkward  73,728 bytes of output'
 write_case sample '{"clog":[0,1500]},{"hang_up":0}'
 expect_exit 1 -i sample --runs 2 --replay case "$python" -S "$filters" drops_what_does_not_fit
 expect_text out 'FAIL: the command reported success with only part of the answer'
+
+# A clog's room comes in whole pages, so with less than one, not even a short answer fits.
+never_waits='dd oflag=nonblock 2>/dev/null; exit 0'
+echo '{"sample_base64": "b25lCg==", "steps": [{"clog": [0, 700]}]}' > case
+expect_exit 1 --runs 2 --replay case sh -c "$never_waits"
+expect_output '2 calm runs agree: 4 bytes of output, exit code 0
+  FAIL  the saved case (1 step)
+
+FAIL: the command reported success with only part of the answer.
+  calm     4 bytes of output, exit code 0
+  awkward  0 bytes of output, exit code 0
+The outputs part after 0 bytes, in line 1:
+  calm     one\n<end>
+  awkward  <end>
+           ^
+
+The case has 1 step:
+  start with the output pipe full, and read nothing for 700ms
+It failed again in 2 of 2 replays.'
+write_case sample '{"clog":[4095,700]}'
+expect_exit 1 -i sample --runs 2 --replay case sh -c "$never_waits"
+write_case sample '{"clog":[4096,700]}'
+expect_exit 0 -i sample --runs 2 --replay case sh -c "$never_waits"
