@@ -10,7 +10,8 @@ limits src/main.stet
   only src/child may use exec.any_program
 
   // Stet only lets a program receive a descriptor, as src/handover does from the tester's own
-  // threads, if it may edit and listen anywhere. These lines take that back.
+  // threads, if it may edit and listen anywhere. These lines take that back, though only the
+  // compiler checks them.
   nobody may use Net.listen, Net.connect, Sockets.open
   only src/main may use files except files.read
   only src/handover may use network except network.io
