@@ -204,9 +204,9 @@ fn read_errors() {
   claim before Board.post_error_tail(_) {
     (last ErrorReader.advance(reader) returned _ and not reader.is_reading)
       or last board.needs_pipes returned false
-      or any Board.orders() returned orders {
-        orders.complaint_deadline is some(end) and any Clock.monotonic() returned now { now >= end }
-      }
+      or (last Board.orders returned orders
+        and orders.complaint_deadline is some(end)
+        and any Clock.monotonic() returned now { now >= end })
   }
 
   var reader = ErrorReader.open()
