@@ -57,7 +57,8 @@ times, with your rights, so it has to be safe to repeat.
 
 **To make a case for a bug report,** add `--shrink-sample`. It also drops the lines of the sample
 that the failure doesn't need, and saves the rest in the case, which then replays without `--input`.
-Look at those lines before you share it. Without the option, a case holds only the sample's checksum.
+They're in its file as base64, so look at them before you share it. Without the option, a case holds
+only the sample's checksum.
 
 **To give the right output,** name a file that holds it with `--expect`. Calm runs use a pipe too, so
 a filter that's wrong on every pipe can otherwise pass.
@@ -99,13 +100,13 @@ NOTES.md has the finer rules.
 - **No schedule is blamed if calm runs of your sample disagree,** whether those are the first ones or
   the ones that check a failure.
 - **Your sample is written in order,** with nothing skipped or repeated, and no write runs past a cut.
-  A write only ends inside a valid character, between CR and LF, or inside a line of up to 65,536
-  bytes where the schedule has a step.
+  Unless a step says so, the tester never chooses to split a valid character, a CR and its LF, or a
+  line of up to 65,536 bytes.
 - **Your command gets its time.** It's only called hung once the time limit has passed since it last
   made progress, and the tester's own waits don't count. A `--timeout` that you give is that limit.
 - **The case that you're shown really failed.** It has no more steps than the schedule that first
-  failed, and no longer waits. It's the one whose replays are reported, and its JSON reads back as the
-  same case.
+  failed, and waits for no longer in all. It's the one whose replays are reported, and its JSON reads
+  back as the same case.
 - **A smaller sample is whole lines of yours,** in order, and each cut or pause follows the same byte.
   It failed twice against its own calm runs. One that's passed over never costs you the failure.
 - **The tester cleans up.** After a run, it goes on killing until the system lists none of its
@@ -118,7 +119,8 @@ stop between the tester's threads. So these things are only tested, mostly on re
 
 - Your command gets its arguments and its pipes, and its output, exit code and complaints reach the
   verdict. It's checked on every run that the reader only left at one of that run's hang-ups.
-- Cuts, stalls, clogs and hang-ups land where the schedule says, and a slow starter meets them.
+- A write arrives whole. Cuts, stalls, clogs and hang-ups land where the schedule says, and a slow
+  starter meets them.
 - A hang or a flood is stopped in time, no process is left behind, and suspending the tester isn't
   taken for a hang.
 - The tester never deadlocks, even if your command locks a pipe by waiting in `splice`. It can't free
