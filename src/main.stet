@@ -6,7 +6,7 @@ import sockets
 import system
 import tasks
 import ./bench { Bench }
-import ./calm { Baseline, Complaint, NoAnswer, RunCount, Unstable }
+import ./calm { Baseline, Complaint, NoAnswer, Unstable }
 import ./child { Program }
 import ./command_line { Options }
 import ./inputs { Inputs }
@@ -18,7 +18,7 @@ import ./search { Finding }
 import ./shrink_sample
 import ./spared
 import ./streams
-import ./subject { CannotTest, Limits, Subject }
+import ./subject { CannotTest, Subject }
 
 // The limits have to allow any file (see package.stet), but only the case is ever written.
 claim never uses files except [files.read, exec.start, save_case]

@@ -1,6 +1,6 @@
 // Makes a failing schedule smaller: first fewer steps, and then shorter waits.
 import ./bench { Bench, Failure }
-import ./schedule { Millis, Step }
+import ./schedule { Step }
 import ./shrinking { Halving, Scope, Tries }
 
 const shortest_wait = 10ms

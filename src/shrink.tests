@@ -1,5 +1,5 @@
 import ./fakes { Fragile, Scripted, bench_with_answer, runs_of }
-import ./subject { Limits, Subject }
+import ./subject { Subject }
 
 fn shrunk(steps: [Step], needed: List<Step>, max_tries: Size = 10_000) -> Shrunk {
   rig = bench_with_answer("right")
